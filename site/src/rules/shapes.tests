@@ -9,3 +9,19 @@ pub fn shape(is_dry: fn(Int, Int) -> Bool) -> Mask {
 pub fn sketch(lines: [Str], left: Int = 10, top: Int = 10) -> Mask {
   shape((x, y) => lines.get(y - top)?.bytes.get(x - left) == '#')
 }
+
+// Whether a point is in a disc, which is given by its center and its radius.
+pub fn is_in_disc(x: Int, y: Int, disc: (Int, Int, Int)) -> Bool {
+  (center_x, center_y, radius) = disc
+  (x - center_x).pow(2) + (y - center_y).pow(2) <= radius.pow(2)
+}
+
+// The land that's in any of the discs and none of the holes.
+pub fn discs(dry: [(Int, Int, Int)], holes: [(Int, Int, Int)] = []) -> Mask {
+  shape((x, y) => {
+    dry.any(disc => is_in_disc(x, y, disc)) and not holes.any(hole => is_in_disc(x, y, hole))
+  })
+}
+
+pub fn crescent() -> Mask { discs([(80, 60, 40)], holes: [(100, 60, 32)]) }
+pub fn ring() -> Mask { discs([(80, 60, 40)], holes: [(80, 60, 25)]) }

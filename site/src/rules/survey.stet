@@ -1,0 +1,67 @@
+// Measures the land on a chart. Dry cells that meet at a corner are one island, and water can't
+// pass between them, so a wall that looks closed is closed.
+import math
+import ./grid { Mask, area, cells_of, distance_to_edge, mask_where }
+import ./hull
+import ./regions { Region, neighbors, regions }
+
+// A bay is deep if it has a cell of water for every this many cells of land.
+pub const land_per_bay_cell = 7
+
+// `coast` counts the cell sides at which land meets water, whether that's the sea or a lagoon.
+pub data Survey {
+  area: Size,
+  coast: Int,
+  islands: List<Region>,
+  lagoons: List<Region>,
+  deep_bays: List<Region>,
+}
+
+pub fn survey(land: Mask) -> Survey {
+  claim result.area == land.count(is_dry => is_dry)
+  claim result.islands == regions(land, :sides_and_corners)
+  claim result.lagoons == lagoons_of(land)
+
+  lagoons = lagoons_of(land)
+  Survey {
+    area: area(land),
+    coast: cells_of(land).sum(cell => neighbors(cell, :sides).count(next => not land[next])),
+    islands: islands_of(land),
+    deep_bays: deep_bays(land, lagoons),
+    lagoons,
+  }
+}
+
+pub fn islands_of(land: Mask) -> List<Region> { regions(land, :sides_and_corners) }
+
+// A lagoon is a body of water that doesn't reach the edge of the chart.
+pub fn lagoons_of(land: Mask) -> List<Region> {
+  // Enclosed water is never land, and the open sea is never a lagoon.
+  claim every lagoon in result {
+    every cell in lagoon { not land[cell] and distance_to_edge(cell) > 0 }
+  }
+
+  water = mask_where(cell => not land[cell])
+  regions(water, :sides).filter(body => body.all(cell => distance_to_edge(cell) > 0))
+}
+
+// A bay is the open water that a rope would cut off if it were pulled tight round all the land.
+fn deep_bays(land: Mask, lagoons: [Region]) -> List<Region> {
+  roped = hull.enclosed_by(land)
+  var sheltered: Mask = mask_where(cell => roped[cell] and not land[cell])
+  for lagoon in lagoons {
+    for cell in lagoon { sheltered[cell] = false }
+  }
+
+  land_area = area(land)
+  regions(sheltered, :sides).filter(bay => bay.size * land_per_bay_cell >= land_area)
+}
+
+// How many times longer a coast is than that of a round island of the same area. Unlike the plain
+// length, this doesn't grow just because an island is larger.
+pub fn coast_ratio(coast: Int, land_area: Int) -> F64 {
+  radius = (F64(land_area) / math.pi).sqrt()
+
+  // Measured along the sides of cells, a circle is as long as the square round it.
+  F64(coast) / (8.0 * radius)
+}

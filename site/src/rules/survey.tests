@@ -1,0 +1,67 @@
+import ./shapes { crescent, discs, ring, shape, sketch }
+
+fn counts(land: Mask) -> (Int, Int, Int) {
+  found = survey(land)
+  (found.islands.size, found.lagoons.size, found.deep_bays.size)
+}
+
+test "open water has nothing to measure" {
+  expect survey(sketch([])) == Survey { area: 0, coast: 0, islands: [], lagoons: [], deep_bays: [] }
+}
+
+test "a lagoon adds to the coast and not to the area" {
+  found = survey(sketch(["####", "#..#", "####"]))
+  expect (found.area, found.coast) == (10, 14 + 6)
+  expect found.lagoons.map(lagoon => lagoon.size) == [2]
+}
+
+test "water doesn't leak between cells that meet at a corner" {
+  expect counts(sketch([".#.", "#.#", ".#."])) == (1, 1, 0)
+}
+
+test "an islet in a lagoon is an island of its own" {
+  moat = sketch(["#####", "#...#", "#.#.#", "#...#", "#####"])
+  expect counts(moat) == (2, 1, 0) and survey(moat).area == 17
+}
+
+test "a gap in a ring turns its lagoon into a bay" {
+  found = survey(sketch(["####", "#...", "####"]))
+  expect found.lagoons == [] and found.deep_bays.map(bay => bay.size) == [3]
+}
+
+test "only deep bays are counted" {
+  expect counts(discs([(80, 60, 30)])) == (1, 0, 0)
+  expect counts(discs([(80, 60, 30)], holes: [(110, 60, 8)])) == (1, 0, 0)
+  expect counts(crescent()) == (1, 0, 1)
+  expect counts(ring()) == (1, 1, 0)
+  expect counts(sketch(["####", "#...", "####", "...#", "####"])) == (1, 0, 2)
+  expect counts(sketch(["####"])) == (1, 0, 0)
+}
+
+test "a round island has a coast ratio of one at any size" {
+  for radius in [20, 50] {
+    found = survey(discs([(80, 60, radius)]))
+    expect coast_ratio(found.coast, found.area).is_near(1.0, 0.03)
+  }
+}
+
+// Euler's formula gets islands minus lagoons from the corners, sides and cells, with no flooding.
+test "islands and lagoons agree with Euler's formula" (bits: [u8; 8]) {
+  var corners = Set<(Int, Int)>(), sides = Set<(Int, Int)>(), cells = 0
+  for y in 0..8 {
+    for x in 0..8 {
+      if not has_bit(bits, x, y) { continue }
+      cells += 1
+      for (dx, dy) in [(0, 0), (0, 1), (1, 0), (1, 1)] { corners.add((x + dx, y + dy)) }
+      for (dx, dy) in [(1, 0), (0, 1), (2, 1), (1, 2)] { sides.add((2 * x + dx, 2 * y + dy)) }
+    }
+  }
+
+  found = survey(shape((x, y) => has_bit(bits, x - 5, y - 5)))
+  expect found.area == cells and found.coast == 2 * sides.size - 4 * cells
+  expect found.islands.size - found.lagoons.size == corners.size - sides.size + cells
+}
+
+fn has_bit(bits: [u8; 8], x: Int, y: Int) -> Bool {
+  0 <= x < 8 and 0 <= y < 8 and ((bits[y] >> x) & 1) == 1
+}
