@@ -1,4 +1,5 @@
 // Shapes for the other tests to measure.
+import ./commission { Commission }
 import ./grid { Mask, column_of, mask_where, row_of }
 
 pub fn shape(is_dry: fn(Int, Int) -> Bool) -> Mask {
@@ -25,3 +26,21 @@ pub fn discs(dry: [(Int, Int, Int)], holes: [(Int, Int, Int)] = []) -> Mask {
 
 pub fn crescent() -> Mask { discs([(80, 60, 40)], holes: [(100, 60, 32)]) }
 pub fn ring() -> Mask { discs([(80, 60, 40)], holes: [(80, 60, 25)]) }
+
+// Some land that's plainly what each commission asks for.
+pub fn example(commission: Commission) -> Mask {
+  match commission {
+    :crescent => crescent()
+    :ring => ring()
+    :three_islets => discs([(40, 40, 18), (110, 35, 20), (80, 90, 16)])
+    :serpent => shape((x, y) => {
+      20 < x < 140 and (F64(y) - 60.0 - 30.0 * (F64(x - 20) / 19.0).sin()).abs() < 12.0
+    })
+    :spectacles => discs([(52, 60, 30), (108, 60, 30)], holes: [(52, 60, 18), (108, 60, 18)])
+    :twins => discs([(45, 60, 22), (110, 60, 22)])
+    :two_atolls => discs([(42, 60, 30), (118, 60, 30)], holes: [(42, 60, 18), (118, 60, 18)])
+    :compass_rose => shape((x, y) => {
+      is_in_disc(x, y, (80, 60, 48)) and min((x - 80).abs(), (y - 60).abs()) < 10
+    })
+  }
+}

@@ -1,0 +1,57 @@
+// The shapes that the harbor board orders, and the terms that it holds each one to.
+import json { Json }
+import ./survey { Survey }
+
+// `bays` is none if the board doesn't mind how many deep bays there are.
+pub table Commission | title: Str     | islands: Int | lagoons: Int | bays: Int? {
+  crescent           | "Crescent"     | 1            | 0            | 1
+  ring               | "Ring"         | 1            | 1            | none
+  three_islets       | "Three islets" | 3            | 0            | none
+  serpent            | "Serpent"      | 1            | 0            | 2
+  spectacles         | "Spectacles"   | 1            | 2            | none
+  twins              | "Twins"        | 2            | 0            | none
+  two_atolls         | "Two atolls"   | 2            | 2            | none
+  compass_rose       | "Compass rose" | 1            | 0            | 4
+}
+
+pub Commission is Json
+
+pub fn Commission.next(self) -> Commission { Commission.all[(Int(self) + 1) % Commission.all.size] }
+
+// Without `fair_shares` and `wide_lagoons`, a speck would pass for an islet and a pinhole for a
+// lagoon. Both go by proportion, so neither hints at the size that's wanted.
+pub type Term = islands | lagoons | bays | fair_shares | wide_lagoons | no_copy
+
+pub const largest_to_smallest = 3
+pub const land_per_lagoon_cell = 12
+
+// In the order that they're checked.
+pub fn Commission.terms(self) -> List<Term> {
+  var terms: List<Term> = [:islands, :lagoons]
+  if @bays is not none { terms.push(:bays) }
+  if @islands > 1 { terms.push(:fair_shares) }
+  if @lagoons > 0 { terms.push(:wide_lagoons) }
+  terms.push(:no_copy)
+  terms
+}
+
+pub fn Commission.is_met(self, term: Term, found: Survey, is_copy: Bool) -> Bool {
+  match term {
+    :islands => found.islands.size == @islands
+    :lagoons => found.lagoons.size == @lagoons
+    :bays => @bays is none or @bays == found.deep_bays.size
+    :fair_shares => found.islands.all(island => {
+      found.islands.all(other => other.size <= island.size * largest_to_smallest)
+    })
+    :wide_lagoons => found.lagoons.all(lagoon => lagoon.size * land_per_lagoon_cell >= found.area)
+    :no_copy => not is_copy
+  }
+}
+
+pub fn Commission.unmet_terms(self, found: Survey, is_copy: Bool) -> List<Term> {
+  claim every term: Term {
+    result.has(term) == (@terms().has(term) and not @is_met(term, found, is_copy))
+  }
+
+  @terms().filter(term => not @is_met(term, found, is_copy))
+}
