@@ -3,7 +3,8 @@ import math
 import vectors { Vec2, vec2 }
 import ./grid { Cell, Column, Mask, Row, cell_at, cells_of, column_of, row_of }
 
-const most_likeness = 0.85
+// Plain crescents, rings and the rest lie no more than about three quarters on a model.
+const most_likeness = 0.82
 const turns = 36
 
 pub fn is_copy(land: Mask, model: Mask) -> Bool { likeness(land, model) > most_likeness }

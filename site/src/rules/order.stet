@@ -1,0 +1,71 @@
+// One job from the harbor board: a model to match in area, and a commission for the shape.
+import random
+import ./commission { Commission, Term }
+import ./grid { Mask, area }
+import ./likeness { is_copy }
+import ./model { least_area, ragged_island }
+import ./score { Score }
+import ./seabed { Seabed }
+import ./survey { Survey, islands_of, lagoons_of, survey }
+
+pub const chart_count = 999_999
+pub type ChartNumber = Int where 1 <= it <= chart_count
+
+pub type Order {
+  pub readonly number: ChartNumber,
+  pub readonly commission: Commission,
+  pub readonly model: Seabed,
+  pub readonly model_land: Mask,
+}
+  claim every cell, is_dry in @model_land { is_dry == @model.is_dry(cell) }
+  claim area(@model_land) > 0 and suits_no_commission(@model_land)
+
+// A number always gives the same model, so that a friend can be sent the same job.
+pub fn Order.new(number: ChartNumber, commission: Commission) -> Order {
+  var rng = random.new(number)
+  loop {
+    model = ragged_island(edit rng)
+    model_land = model.land()
+    if area(model_land) >= least_area and suits_no_commission(model_land) {
+      return Order { number, commission, model, model_land }
+    }
+  }
+}
+
+fn suits_no_commission(land: Mask) -> Bool {
+  found = survey(land)
+  Commission.all.all(commission => not commission.unmet_terms(found, false).is_empty())
+}
+
+// What the surveyor makes of the shape.
+pub data Inspection { found: Survey, unmet: List<Term> }
+
+pub fn Order.inspect(self, land: Mask) -> Inspection {
+  found = survey(land)
+  Inspection { unmet: @commission.unmet_terms(found, is_copy(land, @model_land)), found }
+}
+
+// A refusal has only the first term that's unmet, and so can't serve as a gauge.
+pub type Verdict = refused(Term) | scored(Score)
+
+pub fn Order.judge(self, land: Mask) -> Verdict {
+  claim (result is :scored(_)) == @inspect(land).unmet.is_empty()
+
+  // Size is never scored until the islands and lagoons are as ordered.
+  claim if result is :scored(_) {
+    islands_of(land).size == @commission.islands and lagoons_of(land).size == @commission.lagoons
+  }
+
+  // Both areas are the exact count of dry cells.
+  claim if result is :scored(score) {
+    score.built_area == land.count(is_dry => is_dry)
+      and score.model_area == @model_land.count(is_dry => is_dry)
+  }
+
+  // Handing the model back never earns a score.
+  claim if land == @model_land { result is :refused(_) }
+
+  inspection = @inspect(land)
+  if inspection.unmet.first() is some(term) { return :refused(term) }
+  :scored(Score { model_area: area(@model_land), built_area: inspection.found.area })
+}
