@@ -41,11 +41,13 @@ fn rough_hill(edit rng: random.Rng) -> List<F64> {
   })
 }
 
-// All but the largest island are left as shoals.
+// All but the largest island are turned upside down, which leaves them as reefs.
 fn sink_outliers(edit bed: Seabed) {
   islands = islands_of(bed.land()).sorted_by(island => -island.size)
   for island in islands[1..] {
-    for cell in island { bed.set_height(cell, sea_level * 9 / 10) }
+    for cell in island {
+      bed.set_height(cell, sea_level * (sea_level - 1) / bed.heights[cell])
+    }
   }
 }
 

@@ -44,3 +44,8 @@ pub fn example(commission: Commission) -> Mask {
     })
   }
 }
+
+// Reads eight bytes as a picture, eight cells square.
+pub fn has_bit(bits: [u8; 8], x: Int, y: Int) -> Bool {
+  0 <= x < 8 and 0 <= y < 8 and ((bits[y] >> x) & 1) == 1
+}

@@ -1,4 +1,4 @@
-import ./shapes { crescent, discs, ring, shape, sketch }
+import ./shapes { crescent, discs, has_bit, ring, shape, sketch }
 
 fn counts(land: Mask) -> (Int, Int, Int) {
   found = survey(land)
@@ -60,8 +60,4 @@ test "islands and lagoons agree with Euler's formula" (bits: [u8; 8]) {
   found = survey(shape((x, y) => has_bit(bits, x - 5, y - 5)))
   expect found.area == cells and found.coast == 2 * sides.size - 4 * cells
   expect found.islands.size - found.lagoons.size == corners.size - sides.size + cells
-}
-
-fn has_bit(bits: [u8; 8], x: Int, y: Int) -> Bool {
-  0 <= x < 8 and 0 <= y < 8 and ((bits[y] >> x) & 1) == 1
 }
