@@ -28,6 +28,8 @@ figure canvas {
   box-shadow: 0 10px 24px -14px rgb(10 40 55 / 0.8);
 }
 
+#water { cursor: crosshair; touch-action: none }
+
 @media (max-width: 760px) and (orientation: portrait) {
   .charts { grid-template-columns: minmax(0, 1fr) }
 }

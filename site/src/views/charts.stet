@@ -1,8 +1,10 @@
 // The model's chart and the player's, side by side.
 import browser
+import ../dredger
 import ../game
 import ../paint/sheet
 import ../paint/terrain
+import ../rules/grid { Cell, Column, Row, cell_at, columns, rows }
 
 pub view Charts() {
   <div class="charts">
@@ -36,12 +38,12 @@ view ModelChart() {
 
 view WaterChart() {
   task paint {
-    restart on game.bed
+    restart on dredger.bed
 
     await next_draw()
     sheet.paint_chart(document.element("canvas#water"), pen => {
-      terrain.paint_sea(pen, game.bed)
-      terrain.paint_land(pen, game.bed, :sand)
+      terrain.paint_sea(pen, dredger.bed)
+      terrain.paint_land(pen, dredger.bed, :sand)
     })
   }
 
@@ -53,6 +55,21 @@ view WaterChart() {
       height={sheet.height}
       role="img"
       aria-label="Your chart"
+      on.pointerdown={
+        if event.button == 0 and cell_under(event) is some(cell) {
+          dredger.open_jet(:pointer(event.id), cell)
+        }
+      }
+      on.pointermove={dredger.move_jet(:pointer(event.id), cell_under(event))}
+      on.pointerleave={dredger.move_jet(:pointer(event.id), none)}
+      on.pointerup={dredger.release(:pointer(event.id))}
+      on.pointercancel={dredger.release(:pointer(event.id))}
     ></canvas>
   </figure>
+}
+
+fn cell_under(event: PointerEvent) -> Cell? {
+  x = try Column.of((event.x / event.width * F64(columns)).floor().to_int_clamped())
+  y = try Row.of((event.y / event.height * F64(rows)).floor().to_int_clamped())
+  cell_at(x, y)
 }

@@ -1,0 +1,3 @@
+.tools { display: flex; flex-wrap: wrap; align-items: center; gap: 0.5rem }
+.edits { display: flex }
+.bore { aspect-ratio: 1; border-radius: 50%; background: currentColor }
