@@ -9,6 +9,11 @@
   --card: light-dark(#fffaf0, #152b37);
   --border: light-dark(#d9cdb2, #2c4552);
   --font-heading: "Iowan Old Style", "Palatino Linotype", Palatino, Georgia, "Liberation Serif", serif;
+  --sea: #16566f;
+  --sand: #eed69c;
+  --green-ink: light-dark(#2c6a3a, #9ad08a);
+  --coral-ink: light-dark(#b23a22, #ff9c85);
+  --font-size: 15px;
   --gutter: 1.5rem;
 }
 

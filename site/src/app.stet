@@ -1,14 +1,10 @@
 import widgets/tooltips
-import ./views/charts { Charts }
-import ./views/toolbar { Toolbar }
+import ./views/harbor { Harbor }
 
 view Page() {
   <div class="desk">
     <header class="masthead"><h1>"An Island Just as Big"</h1></header>
-    <main>
-      <Charts/>
-      <Toolbar/>
-    </main>
+    <main><Harbor/></main>
     <tooltips.Tooltips/>
   </div>
 }

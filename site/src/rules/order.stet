@@ -32,6 +32,8 @@ pub fn Order.new(number: ChartNumber, commission: Commission) -> Order {
   }
 }
 
+pub fn Order.change_commission(edit self, commission: Commission) { @commission = commission }
+
 fn suits_no_commission(land: Mask) -> Bool {
   found = survey(land)
   Commission.all.all(commission => not commission.unmet_terms(found, false).is_empty())

@@ -24,7 +24,7 @@ figure canvas {
   width: 100%;
   height: auto;
   border-radius: 6px;
-  background: #16566f;
+  background: var(--sea);
   box-shadow: 0 10px 24px -14px rgb(10 40 55 / 0.8);
 }
 

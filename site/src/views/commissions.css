@@ -1,0 +1,37 @@
+.briefing { display: flex; align-items: center; justify-content: space-between; gap: 0.5rem 1rem; margin-block: 0.9rem }
+hgroup, hgroup p { margin: 0 }
+h2 { margin: 0; font-size: 1.75rem; line-height: 1.15 }
+h2 span { font-size: 0.8em; font-weight: 400 }
+
+.choices { display: flex; flex: none; gap: 0.3rem }
+
+.choices button {
+  position: relative;
+  display: grid;
+  place-items: center;
+  width: 2.7rem;
+  height: 2.7rem;
+  padding: 0;
+  border: 1px solid var(--border);
+  border-radius: 8px;
+  background: var(--card);
+  color: var(--muted-foreground);
+}
+
+.choices button:hover { border-color: currentColor }
+.choices button[aria-pressed="true"] { border-color: var(--sea); background: var(--sea); color: var(--sand) }
+.choices svg { width: 1.6rem; height: 1.6rem }
+.choices path { fill: none; stroke: currentColor; stroke-width: 3.4; stroke-linecap: round; stroke-linejoin: round }
+
+.terms { display: flex; flex-wrap: wrap; gap: 0.2rem 1rem; margin: 0; padding: 0; list-style: none; font-weight: 500 }
+.terms li { display: flex; align-items: center; gap: 0.3rem; margin: 0 }
+.terms span { display: flex }
+.met { color: var(--green-ink) }
+.unmet { color: var(--coral-ink) }
+
+@media (max-width: 760px) {
+  .briefing { flex-direction: column-reverse; align-items: stretch; margin-block: 0.5rem }
+  h2 { font-size: 1.25rem }
+  hgroup p { font-size: 0.85rem; line-height: 1.3 }
+  .choices button { flex: 1; width: 0; min-width: 0; height: 2.3rem; min-height: 0 }
+}

@@ -1,0 +1,26 @@
+import test_tabs { css }
+import ../playing { arc, ground_at, open_game, sweep }
+
+with test_tabs
+
+test "the terms follow each stroke, and the sand stays when the commission changes" {
+  tab = open_game("/?chart=3&shape=ring")
+  expect tab.texts(css(".terms li")) == ["1 island", "1 lagoon", "No puddles", "Not a copy"]
+  expect tab.count(css(".met, .unmet")) == 0
+
+  sweep(tab, arc(35.0, from_hour: 4, to_hour: 12))
+  expect tab.texts(css(".unmet")) == ["1 lagoon (you have 0)"]
+  tab.click("Crescent")
+  expect tab.texts(css(".met")) == ["1 island", "No lagoon", "1 deep bay", "Not a copy"]
+  tab.click("Serpent")
+  expect tab.texts(css(".unmet")) == ["2 deep bays (you have 1)"]
+  tab.click("Three islets")
+  sweep(tab, [(135, 30), (145, 40)])
+  expect tab.texts(css(".unmet")) == ["3 islands (you have 2)", "Fair shares"]
+  expect tab.is_visible("Chart 3") and ground_at(tab, 46, 60) == :sand
+}
+
+test "a link that makes no sense starts an ordinary game" {
+  tab = open_game("/?chart=-4&shape=teapot")
+  expect tab.texts(css("h2")) == ["Crescent, with as much land as the model"]
+}

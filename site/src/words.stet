@@ -1,0 +1,56 @@
+// What the harbor board says.
+import ./rules/commission { Commission, Term }
+import ./rules/survey { Survey }
+
+pub table brief(commission: Commission) -> Str {
+  :crescent     => "The fleet needs shelter. Curl one island round a deep bay."
+  :ring         => "The oyster farmers want still water. Close one island round a lagoon."
+  :three_islets => "Three families won't share a beach. Raise an islet for each."
+  :serpent      => "The wind blows both ways. Wind one island round two deep bays."
+  :spectacles   => "One pool is for salt and one for bathing. Close one island round both."
+  :twins        => "The channel needs a light on each hand. Raise two islands."
+  :two_atolls   => "The pearl divers have fallen out. Give them two islands and two lagoons."
+  :compass_rose => "The admiral wants a harbor for every wind. Stretch out four long arms."
+}
+
+pub fn term_label(term: Term, commission: Commission) -> Text {
+  match term {
+    :islands => commission.islands.with_noun("island", "islands")
+    :lagoons if commission.lagoons == 0 => "No lagoon"
+    :lagoons => commission.lagoons.with_noun("lagoon", "lagoons")
+    :bays => (commission.bays else 0).with_noun("deep bay", "deep bays")
+    :fair_shares => "Fair shares"
+    :wide_lagoons => "No puddles"
+    :no_copy => "Not a copy"
+  }
+}
+
+// How many there are, for the terms that count something.
+pub fn count_found(term: Term, found: Survey) -> Int? {
+  match term {
+    :islands => found.islands.size
+    :lagoons => found.lagoons.size
+    :bays => found.deep_bays.size
+    else => none
+  }
+}
+
+pub fn refusal(term: Term, commission: Commission, found: Survey) -> Text {
+  if found.area == 0 {
+    return "There's no dry land yet. Sweep the jet across your water."
+  }
+
+  match term {
+    :islands if found.islands.size > commission.islands =>
+      "Too many islands. Join them with sand, or dredge the strays away."
+    :islands => "Too few islands. Spray another, or dredge a channel."
+    :lagoons if found.lagoons.size > commission.lagoons =>
+      "Too many lagoons. Fill one in, or open it to the sea."
+    :lagoons => "Too few lagoons. A lagoon needs dry land all the way round."
+    :bays if found.deep_bays.size > (commission.bays else 0) => "Too many deep bays. Fill one in."
+    :bays => "Too few deep bays. Draw the arms out further, or dredge between them."
+    :fair_shares => "The shares aren't fair. No island may be over three times the size of another."
+    :wide_lagoons => "That's a puddle. A lagoon has to be at least a twelfth the size of your land."
+    :no_copy => "That's too like the model. The board wants a shape of your own."
+  }
+}
