@@ -36,6 +36,11 @@
 
 .masthead h1 { margin: 0 auto 0 0; font-size: 1.6rem; font-style: italic }
 
+.seal-gold { --seal: #e5b23a }
+.seal-silver { --seal: #b4bfc7 }
+.seal-bronze { --seal: #c9834e }
+.seal-none { --seal: #7fb5ba }
+
 @media (max-width: 760px) {
   :root { --gutter: 0.75rem }
 }

@@ -15,6 +15,7 @@ live untouched = Seabed.open_water(1)
 pub var settled = @untouched
 pub var jet = Jet {}
 pub var aim: Cell? = none
+pub var is_docked = false
 var stroke: Stroke? = none
 var history = undo.History<Seabed>.new(max_steps: 100)
 
@@ -28,7 +29,7 @@ pub fn set_pump(pump: Pump) { @jet.pump = pump }
 pub fn set_nozzle(nozzle: Nozzle) { @jet.nozzle = nozzle }
 
 pub fn open_jet(hand: Hand, target: Cell) {
-  if @is_pumping { return }
+  if @is_pumping or @is_docked { return }
   var opened = Stroke { hand, bed: @settled }
   @jet.open(edit opened.bed, target)
   @stroke = opened
@@ -75,6 +76,19 @@ pub fn redo_stroke() {
 pub fn wash_away() {
   shut_jet()
   settle(@untouched)
+}
+
+// The land is final from now on, until the dredger sails for new water.
+pub fn dock() {
+  shut_jet()
+  @history.clear()
+  @is_docked = true
+}
+
+pub fn sail() {
+  @settled = @untouched
+  @jet.pump = :spray
+  @is_docked = false
 }
 
 task keep_pumping {

@@ -1,17 +1,44 @@
 // The job in hand.
 import router
 import ./dredger
-import ./rules/commission { Commission }
+import ./rules/commission { Commission, Term }
 import ./rules/order { ChartNumber, Order, chart_count }
+import ./rules/score { Score }
 
 pub var order = Order(linked_chart() else any_chart(), linked_commission() else :crescent)
+pub var score: Score? = none
+var has_been_refused = false
 
 // This follows whole strokes, so the terms don't flicker while the jet is open.
 pub live inspection = @order.inspect(dredger.settled.land())
+
+// After one refusal the board goes on advising, until the shape is right.
+pub live objection: Term? = if @has_been_refused { @inspection.unmet.first() } else { none }
 
 fn any_chart() -> ChartNumber { 1 + Random.below(chart_count) }
 fn linked_chart() -> ChartNumber? { ChartNumber.of(try router.query("chart")?.to_int()) }
 fn linked_commission() -> Commission? { Commission.from_name(try router.query("shape")) }
 
-// The model and the sand stay as they are.
-pub fn choose(commission: Commission) { @order.change_commission(commission) }
+// A finished job makes way for a new chart. Otherwise the model and the sand stay as they are.
+pub fn choose(commission: Commission) {
+  @has_been_refused = false
+  if @score is none { return @order.change_commission(commission) }
+  @order = Order(any_chart(), commission)
+  @score = none
+  dredger.sail()
+  router.replace("/")
+}
+
+pub fn finish() {
+  if @score is not none { return }
+  dredger.shut_jet()
+  match @order.judge(dredger.settled.land()) {
+    :refused(_) => @has_been_refused = true
+    :scored(earned) => accept(earned)
+  }
+}
+
+fn accept(earned: Score) {
+  dredger.dock()
+  @score = earned
+}

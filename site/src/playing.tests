@@ -1,6 +1,9 @@
 // Steps that the page tests share. Places are in cells.
 import math
 import test_tabs { BrowserTab, TestColor, css, open_blank_tab }
+import ./rules/grid { Mask, cell_at }
+import ./rules/jet { Jet }
+import ./rules/seabed { Seabed }
 
 pub fn open_game(address: Str = "/") -> BrowserTab {
   tab = open_blank_tab()
@@ -31,6 +34,17 @@ pub fn begin_sweep(tab: BrowserTab, path: [(Int, Int)]) {
 pub fn sweep(tab: BrowserTab, path: [(Int, Int)]) {
   begin_sweep(tab, path)
   tab.pointer_up()
+}
+
+pub fn finish(tab: BrowserTab) { tab.click("Finish") }
+
+// The land that one sweep should leave, worked out without the page.
+pub fn land_after(path: [(Int, Int)]) -> Mask {
+  cells = path.map(((x, y)) => cell_at(x, y))
+  var bed = Seabed.open_water(1)
+  Jet {}.open(edit bed, cells[0])
+  for i in 1..cells.size { Jet {}.sweep(edit bed, cells[i - 1], cells[i]) }
+  bed.land()
 }
 
 // A path round the middle of the chart, between two hours on a clock's face.

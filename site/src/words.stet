@@ -1,5 +1,6 @@
 // What the harbor board says.
 import ./rules/commission { Commission, Term }
+import ./rules/score { Score, Seal }
 import ./rules/survey { Survey }
 
 pub table brief(commission: Commission) -> Str {
@@ -54,3 +55,21 @@ pub fn refusal(term: Term, commission: Commission, found: Survey) -> Text {
     :no_copy => "That's too like the model. The board wants a shape of your own."
   }
 }
+
+pub fn headline(score: Score) -> Text {
+  if score.surplus() == 0 { return "Just as big!" }
+  miss = percent(score.per_mille().abs())
+  if score.surplus() > 0 { "{miss} over" } else { "{miss} short" }
+}
+
+pub fn percent(per_mille: Size) -> Text { "{per_mille / 10}.{per_mille % 10}%" }
+
+pub table award(seal: Seal?) -> Str {
+  some(:gold)   => "Gold seal. You're within 2%, and the board is astonished."
+  some(:silver) => "Silver seal. Come within 2% for gold."
+  some(:bronze) => "Bronze seal. Come within 6% for silver."
+  none          => "No seal this time. Come within 12% for bronze."
+}
+
+expect headline(Score { model_area: 2000, built_area: 2000 }) == "Just as big!"
+expect headline(Score { model_area: 2000, built_area: 1999 }) == "0.1% short"

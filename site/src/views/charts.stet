@@ -2,6 +2,7 @@
 import browser
 import ../dredger
 import ../game
+import ../paint/marks
 import ../paint/sheet
 import ../paint/terrain
 import ../rules/grid { Cell, Column, Row, cell_at, columns, rows }
@@ -38,12 +39,14 @@ view ModelChart() {
 
 view WaterChart() {
   task paint {
-    restart on dredger.bed
+    restart on dredger.bed, dredger.is_pumping
 
     await next_draw()
     sheet.paint_chart(document.element("canvas#water"), pen => {
       terrain.paint_sea(pen, dredger.bed)
       terrain.paint_land(pen, dredger.bed, :sand)
+      if not dredger.is_pumping { marks.circle_specks(pen, game.inspection.found) }
+      if not dredger.has_sand { marks.write_invitation(pen) }
     })
   }
 

@@ -6,6 +6,18 @@
   margin-top: 1rem;
 }
 
+.controls { display: flex; flex-wrap: wrap; align-items: center; justify-content: space-between; gap: 0.6rem }
+.finish { flex: 1 1 4rem }
+.onward { display: flex; flex: 1 0 100%; flex-wrap: wrap; gap: 0.5rem }
+p { margin: 0.4rem 0 0 }
+
+.refusal {
+  padding: 0.4rem 0.75rem;
+  border-radius: 6px;
+  background: color-mix(in srgb, var(--coral-ink) 12%, var(--card));
+  color: var(--coral-ink);
+}
+
 @media (max-width: 760px) {
   .bench { display: flex; flex-direction: column-reverse; align-items: stretch; margin-top: 0.6rem }
 }

@@ -1,0 +1,57 @@
+import test_tabs { css }
+import ../playing { arc, finish, ground_at, land_after, open_game, sweep }
+import ../rules/grid { area }
+import ../rules/order { Order }
+
+with test_tabs
+
+test "the wrong shape is refused with no hint of its size, and can be mended" {
+  tab = open_game("/?chart=3&shape=ring")
+  tab.click("Finish")
+  expect tab.is_visible("There's no dry land yet. Sweep the jet across your water.")
+  sweep(tab, arc(35.0, from_hour: 3))
+  tab.click("Finish")
+  expect tab.is_visible("Too few lagoons. A lagoon needs dry land all the way round.")
+  expect not tab.screen().contains("cells") and not tab.screen().contains("%")
+
+  sweep(tab, arc(35.0, to_hour: 3))
+  expect tab.count(css(".refusal")) == 0
+  finish(tab)
+  expect tab.screen().contains("cells") and tab.screen().contains("%")
+}
+
+test "a ring that's too large has a surplus, which leaves out its lagoon" {
+  tab = open_game("/?chart=10&shape=ring")
+  sweep(tab, arc(45.0))
+  finish(tab)
+  expect area(Order(10, :ring).model_land) == 1804 and area(land_after(arc(45.0))) == 2228
+  expect tab.texts(css(".reckoning div")) == [
+    "Model 1,804 cells",
+    "Your land 2,228 cells",
+    "Surplus 424 cells",
+    "Lagoon, not counted 4,749 cells",
+  ]
+  expect tab.texts(css(".verdict")) == ["23.6% over No seal this time. Come within 12% for bronze."]
+}
+
+test "the same ring falls a little short of a larger model" {
+  tab = open_game("/?chart=3&shape=ring")
+  sweep(tab, arc(45.0))
+  finish(tab)
+  expect area(Order(3, :ring).model_land) == 2318
+  expect tab.texts(css(".reckoning .miss")) == ["Shortage 90 cells"]
+  expect tab.texts(css(".verdict")) == ["3.9% short Silver seal. Come within 2% for gold."]
+}
+
+test "finished land can't be changed, and the next commission starts afresh" {
+  tab = open_game("/?chart=3&shape=ring")
+  sweep(tab, arc(35.0))
+  finish(tab)
+  sweep(tab, [(70, 60), (90, 60)])
+  expect ground_at(tab, 80, 60) == :water
+
+  tab.click("Next commission")
+  expect tab.texts(css("h2")) == ["Three islets, with as much land as the model"]
+  expect not tab.is_visible("Chart 3") and tab.address() == "/"
+  expect ground_at(tab, 80, 25) == :water and tab.is_disabled("Undo")
+}
