@@ -3,7 +3,10 @@ import router
 import ./dredger
 import ./rules/commission { Commission, Term }
 import ./rules/order { ChartNumber, Order, chart_count }
+import ./rules/pour { Pour }
 import ./rules/score { Score }
+
+const pour_ms = 4000.0
 
 pub var order = Order(linked_chart() else any_chart(), linked_commission() else :crescent)
 pub var score: Score? = none
@@ -14,6 +17,11 @@ pub live inspection = @order.inspect(dredger.settled.land())
 
 // After one refusal the board goes on advising, until the shape is right.
 pub live objection: Term? = if @has_been_refused { @inspection.unmet.first() } else { none }
+
+// Once there's a score the model is poured, and the score is shown when `progress` reaches 1.
+pub var progress = 0.0
+pub live is_pouring = @score is not none and @progress < 1.0
+pub live pour: Pour? = @score.map(_ => Pour(@order.model_land, dredger.settled.land()))
 
 fn any_chart() -> ChartNumber { 1 + Random.below(chart_count) }
 fn linked_chart() -> ChartNumber? { ChartNumber.of(try router.query("chart")?.to_int()) }
@@ -41,4 +49,17 @@ pub fn finish() {
 fn accept(earned: Score) {
   dredger.dock()
   @score = earned
+  @progress = if Window.matches_media("(prefers-reduced-motion: reduce)") { 1.0 } else { 0.0 }
+}
+
+pub fn skip_pour() { @progress = 1.0 }
+
+task run_pour {
+  run while @is_pouring
+
+  start = await Window.next_frame()
+  loop {
+    now = await Window.next_frame()
+    @progress = min(1.0, (now - start) / pour_ms)
+  }
 }

@@ -36,7 +36,10 @@ pub fn sweep(tab: BrowserTab, path: [(Int, Int)]) {
   tab.pointer_up()
 }
 
-pub fn finish(tab: BrowserTab) { tab.click("Finish") }
+pub fn finish(tab: BrowserTab) {
+  tab.click("Finish")
+  tab.click("Skip to the count")
+}
 
 // The land that one sweep should leave, worked out without the page.
 pub fn land_after(path: [(Int, Int)]) -> Mask {

@@ -4,8 +4,9 @@ import ../rules/contours { Level, outlines }
 import ../rules/grid { columns, rows }
 import ../rules/seabed { Seabed, sea_level }
 
-// New land is bare sand, and the model has had time to grow green.
-pub type Cover = sand | green
+// New land is bare sand, and the model has had time to grow green behind its beaches. Where the
+// model is poured, turf covers the sand right down to the water.
+pub type Cover = sand | green | turf
 
 const deep_water = "#16566f"
 
@@ -17,12 +18,20 @@ const shallows: List<(Level, Text)> = [
   (3400, "#8fd3bf"),
 ]
 
-table Band | level: Level | sand: Str | green: Str {
-  beach    | sea_level    | "#e3c68a" | "#ecd9a2"
-  lowland  | 5400         | "#eed69c" | "#b3cb72"
-  slope    | 8000         | "#f4e1b0" | "#8bb660"
-  upland   | 12_000       | "#f9ebc5" | "#669e55"
-  peak     | 18_000       | "#fdf4da" | "#4a854d"
+table Band | level: Level | sand: Str | green: Str | turf: Str {
+  beach    | sea_level    | "#e3c68a" | "#ecd9a2" | "#abc76e"
+  lowland  | 5400         | "#eed69c" | "#b3cb72" | "#8bb660"
+  slope    | 8000         | "#f4e1b0" | "#8bb660" | "#74a959"
+  upland   | 12_000       | "#f9ebc5" | "#669e55" | "#5c9552"
+  peak     | 18_000       | "#fdf4da" | "#4a854d" | "#4a854d"
+}
+
+fn Band.color(self, cover: Cover) -> Str {
+  match cover {
+    :sand => @sand
+    :green => @green
+    :turf => @turf
+  }
 }
 
 pub fn paint_sea(pen: CanvasRenderingContext2D, bed: Seabed) {
@@ -43,7 +52,7 @@ pub fn paint_land(pen: CanvasRenderingContext2D, bed: Seabed, cover: Cover) {
   for band in Band.all {
     path = contour(bed, band.level)
     if band != :beach { paint_shadow(pen, path) }
-    pen.fill_style = if cover == :sand { band.sand } else { band.green }
+    pen.fill_style = band.color(cover)
     pen.fill(path, :evenodd)
   }
 }

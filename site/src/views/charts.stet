@@ -3,25 +3,32 @@ import browser
 import ../dredger
 import ../game
 import ../paint/marks
+import ../paint/pouring
 import ../paint/sheet
 import ../paint/terrain
 import ../rules/grid { Cell, Column, Row, cell_at, columns, rows }
+import ./stream { Stream }
 
 pub view Charts() {
   <div class="charts">
     <ModelChart/>
     <WaterChart/>
+    if game.is_pouring { <Stream/> }
   </div>
 }
 
 view ModelChart() {
   task paint {
-    restart on game.order
+    restart on game.order, game.pour, game.progress
 
     await next_draw()
     sheet.paint_chart(document.element("canvas#model"), pen => {
       terrain.paint_sea(pen, game.order.model)
-      terrain.paint_land(pen, game.order.model, :green)
+      if game.pour is some(pour) {
+        pouring.paint_draining(pen, game.order.model, pour, game.progress)
+      } else {
+        terrain.paint_land(pen, game.order.model, :green)
+      }
     })
   }
 
@@ -39,12 +46,13 @@ view ModelChart() {
 
 view WaterChart() {
   task paint {
-    restart on dredger.bed, dredger.is_pumping
+    restart on dredger.bed, dredger.is_pumping, game.pour, game.progress
 
     await next_draw()
     sheet.paint_chart(document.element("canvas#water"), pen => {
       terrain.paint_sea(pen, dredger.bed)
       terrain.paint_land(pen, dredger.bed, :sand)
+      if game.pour is some(pour) { pouring.paint_filling(pen, dredger.bed, pour, game.progress) }
       if not dredger.is_pumping { marks.circle_specks(pen, game.inspection.found) }
       if not dredger.has_sand { marks.write_invitation(pen) }
     })

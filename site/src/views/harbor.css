@@ -10,6 +10,7 @@
 .finish { flex: 1 1 4rem }
 .onward { display: flex; flex: 1 0 100%; flex-wrap: wrap; gap: 0.5rem }
 p { margin: 0.4rem 0 0 }
+.pouring { margin: 0; font: italic 1.4rem var(--font-heading) }
 
 .refusal {
   padding: 0.4rem 0.75rem;

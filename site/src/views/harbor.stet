@@ -17,7 +17,9 @@ pub view Harbor() {
 }
 
 view Report() {
-  if game.score is some(score) {
+  if game.is_pouring {
+    <p class="pouring">"The shape is approved. Now, will the model fit?"</p>
+  } else if game.score is some(score) {
     <Verdict score={score}/>
   } else {
     <Terms/>
@@ -30,7 +32,9 @@ view Report() {
 }
 
 view Controls() {
-  if game.score is some(score) {
+  if game.is_pouring {
+    <button autofocus on.click={game.skip_pour()}>"Skip to the count"</button>
+  } else if game.score is some(score) {
     <Reckoning score={score}/>
     <div class="onward">
       <button class="primary" autofocus on.click={game.choose(game.order.commission.next())}>

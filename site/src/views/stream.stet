@@ -1,0 +1,30 @@
+// A sheet of glass over both charts, on which the land in the air is drawn.
+import browser
+import vectors { vec2 }
+import ../game
+import ../paint/pouring
+import ../rules/grid { columns }
+
+pub view Stream() {
+  task paint {
+    restart on game.progress
+
+    await next_draw()
+    pour = game.pour else return
+    canvas = document.element("canvas#stream")
+    model = document.element("canvas#model").get_bounding_client_rect()
+    water = document.element("canvas#water").get_bounding_client_rect()
+    cell_size = model.width / F64(columns)
+    density = window.device_pixel_ratio
+
+    // Setting the size also wipes the last frame.
+    canvas.width = F64(canvas.client_width) * density
+    canvas.height = F64(canvas.client_height) * density
+    pen = canvas.get_context("2d") else return
+    pen.scale(cell_size * density, cell_size * density)
+    offset = vec2(water.x - model.x, water.y - model.y) / cell_size
+    pouring.paint_stream(pen, pour, game.progress, offset)
+  }
+
+  <canvas id="stream" aria-hidden="true"></canvas>
+}
