@@ -8,16 +8,23 @@ pub const height = rows * pixels_per_cell
 
 const mark_color = "rgb(255 255 255 / 0.75)"
 
-// Gives `paint` a pen that measures in cells.
 pub fn paint_chart(canvas: HTMLCanvasElement, paint: fn(CanvasRenderingContext2D)) {
+  paint_in_cells(canvas, pen => {
+    paint(pen)
+    paint_scale_bar(pen)
+    paint_north_arrow(pen)
+  })
+}
+
+// Wipes the canvas, and gives `paint` a pen that measures in cells.
+pub fn paint_in_cells(canvas: HTMLCanvasElement, paint: fn(CanvasRenderingContext2D)) {
   pen = canvas.get_context("2d") else return
+  pen.clear_rect(0, 0, width, height)
   pen.save()
   pen.scale(pixels_per_cell, pixels_per_cell)
   pen.line_join = :round
   pen.line_cap = :round
   paint(pen)
-  paint_scale_bar(pen)
-  paint_north_arrow(pen)
   pen.restore()
 }
 

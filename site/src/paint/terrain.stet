@@ -19,11 +19,11 @@ const shallows: List<(Level, Text)> = [
 ]
 
 table Band | level: Level | sand: Str | green: Str | turf: Str {
-  beach    | sea_level    | "#e3c68a" | "#ecd9a2" | "#abc76e"
-  lowland  | 5400         | "#eed69c" | "#b3cb72" | "#8bb660"
-  slope    | 8000         | "#f4e1b0" | "#8bb660" | "#74a959"
-  upland   | 12_000       | "#f9ebc5" | "#669e55" | "#5c9552"
-  peak     | 18_000       | "#fdf4da" | "#4a854d" | "#4a854d"
+  beach    | sea_level    | "#e3c68a" | "#ecd9a2"  | "#abc76e"
+  lowland  | 5400         | "#eed69c" | "#b3cb72"  | "#8bb660"
+  slope    | 8000         | "#f4e1b0" | "#8bb660"  | "#74a959"
+  upland   | 12_000       | "#f9ebc5" | "#669e55"  | "#5c9552"
+  peak     | 18_000       | "#fdf4da" | "#4a854d"  | "#4a854d"
 }
 
 fn Band.color(self, cover: Cover) -> Str {

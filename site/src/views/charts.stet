@@ -7,6 +7,7 @@ import ../paint/pouring
 import ../paint/sheet
 import ../paint/terrain
 import ../rules/grid { Cell, Column, Row, cell_at, columns, rows }
+import ./ship { Ship }
 import ./stream { Stream }
 
 pub view Charts() {
@@ -76,6 +77,7 @@ view WaterChart() {
       on.pointerup={dredger.release(:pointer(event.id))}
       on.pointercancel={dredger.release(:pointer(event.id))}
     ></canvas>
+    if not dredger.is_docked { <Ship/> }
   </figure>
 }
 
