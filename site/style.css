@@ -7,6 +7,9 @@
   --foreground: light-dark(#17303d, #efe7d3);
   --muted-foreground: light-dark(#52626a, #a5b5b9);
   --card: light-dark(#fffaf0, #152b37);
+  --muted: light-dark(#eae0c8, #1c3542);
+  --accent: light-dark(#eae0c8, #1c3542);
+  --popover: var(--card);
   --border: light-dark(#d9cdb2, #2c4552);
   --font-heading: "Iowan Old Style", "Palatino Linotype", Palatino, Georgia, "Liberation Serif", serif;
   --sea: #16566f;
@@ -14,13 +17,16 @@
   --green-ink: light-dark(#2c6a3a, #9ad08a);
   --coral-ink: light-dark(#b23a22, #ff9c85);
   --font-size: 15px;
+  --spacing: 4.75px;
   --gutter: 1.5rem;
 }
+
+h2, h3 { font-family: var(--font-heading) }
 
 /* In a short window the desk narrows, so that the charts and the tools still fit on one screen. */
 .desk {
   box-sizing: border-box;
-  width: min(100%, clamp(62rem, (100dvh - 21rem) * 8 / 3, 110rem));
+  width: min(100%, clamp(62rem, (100dvh - 19rem) * 8 / 3, 110rem));
   margin-inline: auto;
   padding: 0.75rem var(--gutter) 1rem;
 }
