@@ -10,6 +10,7 @@
   --muted: light-dark(#eae0c8, #1c3542);
   --accent: light-dark(#eae0c8, #1c3542);
   --popover: var(--card);
+  --primary-text: light-dark(#16566f, #8fcbe0);
   --border: light-dark(#d9cdb2, #2c4552);
   --font-heading: "Iowan Old Style", "Palatino Linotype", Palatino, Georgia, "Liberation Serif", serif;
   --sea: #16566f;
