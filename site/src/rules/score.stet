@@ -1,9 +1,11 @@
 // How close the new land came to the model's area.
+import json { Json }
 import ./grid { cell_count }
 
 pub type Area = Int where 1 <= it <= cell_count
 
 pub data Score { model_area: Area, built_area: Area }
+pub Score is Json
 
 // `within` is the largest miss that earns the seal, in percent.
 pub table Seal | title: Str    | within: Int {

@@ -1,0 +1,91 @@
+// Works out whether long coasts or lagoons fool the player's eye.
+//
+// A player stops when the land looks equal to the model. So whatever makes it look larger than it
+// is, which is to inflate their estimate, shows up as a shortage.
+//
+// A ring has both a lagoon and a long coast, and plain averages would blame each for the other. So
+// this fits two parallel lines by least squares, one to the islands with lagoons and one to the
+// rest. Their slope is the coast's doing, and the gap between them is the lagoon's.
+import ./logbook { Entry }
+import ./survey { coast_ratio }
+
+// The scatter is judged from the trials that are left over once the lines have been fitted.
+const fewest_spare_trials = 3
+const fewest_in_each_group = 2
+const least_coast_spread = 0.02
+const least_effect = 1.0
+
+// `surplus` is in percent of the model.
+pub data Trial { coast_ratio: F64, has_lagoon: Bool, surplus: F64 }
+
+pub fn Trial.of(entry: Entry) -> Trial {
+  Trial {
+    coast_ratio: coast_ratio(entry.coast, entry.score.built_area),
+    has_lagoon: entry.lagoons > 0,
+    surplus: 100.0 * F64(entry.score.surplus()) / F64(entry.score.model_area),
+  }
+}
+
+// How much something adds to the surplus, and the margin of error at 90% confidence.
+pub data Effect { size: F64, margin: F64 }
+pub type Leaning = inflates | deflates | unclear
+
+pub fn Effect.leaning(self) -> Leaning {
+  if @size.abs() <= max(@margin, least_effect) { return :unclear }
+  if @size < 0.0 { :inflates } else { :deflates }
+}
+
+// The trials with lagoons or those without, and the mean point that their line goes through.
+pub data Group { trials: List<Trial>, coast_ratio: F64, surplus: F64 }
+
+fn Group.of(take trials: List<Trial>) -> Group {
+  count = F64(trials.size)
+  Group {
+    coast_ratio: trials.sum(trial => trial.coast_ratio) / count,
+    surplus: trials.sum(trial => trial.surplus) / count,
+    trials,
+  }
+}
+
+// An effect is none until there are trials enough, and varied enough, to measure it.
+pub data Findings { groups: List<Group>, coast: Effect? = none, lagoon: Effect? = none }
+
+pub fn findings(trials: [Trial]) -> Findings {
+  groups = groups_of(trials)
+  offsets = groups.flat_map(group => {
+    group.trials.map(
+      trial => (trial.coast_ratio - group.coast_ratio, trial.surplus - group.surplus)
+    )
+  })
+
+  spread = offsets.sum(((x, _)) => x * x)
+  spare = trials.size - groups.size - 1
+  if spare < fewest_spare_trials or spread < least_coast_spread { return Findings { groups } }
+
+  slope = offsets.sum(((x, y)) => x * y) / spread
+  variance = offsets.sum(((x, y)) => (y - slope * x).powi(2)) / F64(spare)
+  noise = students_t(spare) * variance.sqrt()
+  coast = Effect { size: slope, margin: noise / spread.sqrt() }
+  Findings { lagoon: lagoon_effect(groups, coast, noise), coast, groups }
+}
+
+fn groups_of(trials: [Trial]) -> List<Group> {
+  [false, true]
+    .map(has_lagoon => trials.filter(trial => trial.has_lagoon == has_lagoon))
+    .filter(members => not members.is_empty())
+    .map(members => Group.of(members))
+}
+
+fn lagoon_effect(groups: [Group], coast: Effect, noise: F64) -> Effect? {
+  [solid, hollow] = groups else return none
+  if min(solid.trials.size, hollow.trials.size) < fewest_in_each_group { return none }
+  extra_coast = hollow.coast_ratio - solid.coast_ratio
+  margin_of_means = noise * (1.0 / F64(solid.trials.size) + 1.0 / F64(hollow.trials.size)).sqrt()
+  Effect {
+    size: hollow.surplus - solid.surplus - coast.size * extra_coast,
+    margin: margin_of_means.hypot(coast.margin * extra_coast),
+  }
+}
+
+// The 95th percentile of Student's t, to within 0.01 from three degrees of freedom up.
+fn students_t(degrees: Int) -> F64 { 1.645 + 1.52 / F64(degrees) + 1.8 / F64(degrees * degrees) }

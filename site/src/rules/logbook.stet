@@ -1,0 +1,53 @@
+// The record of the player's finished commissions.
+import json { Json }
+import ./commission { Commission }
+import ./order { ChartNumber }
+import ./score { Score, Seal }
+
+// `sketch` is the coast as an SVG path.
+pub data Entry {
+  key chart: ChartNumber,
+  commission: Commission,
+  score: Score,
+  coast: Size,
+  lagoons: Size,
+  sketch: Text = "",
+}
+
+pub Entry is Json
+
+pub type Logbook { pub readonly entries: List<Entry> }
+  // Once a model's area has been shown, a second try at it is no longer an estimate.
+  // allow(slow-guard): a logbook grows by one entry for each game that its owner plays.
+  claim every later in 0..@entries.size {
+    every earlier in 0..later { @entries[earlier].chart != @entries[later].chart }
+  }
+
+pub Logbook is Json
+
+pub fn Logbook.new() -> Logbook { Logbook { entries: [] } }
+
+pub fn Logbook.has(self, chart: ChartNumber) -> Bool { @entries.any(entry => entry.chart == chart) }
+
+// Returns false if the chart is there already.
+pub fn Logbook.add(edit self, take entry: Entry) -> Bool {
+  claim result == every other in old @entries { other.chart != entry.chart }
+  claim if result { @entries == old @entries + [entry] } else { identical(self, old self) }
+
+  if @has(entry.chart) { return false }
+  @entries.push(entry)
+  true
+}
+
+pub fn Logbook.strike_out(edit self, chart: ChartNumber) {
+  claim not @has(chart)
+  claim every entry in old @entries { entry.chart == chart or @entries.has(entry) }
+
+  _ = @entries.remove(@entries.find_where(entry => entry.chart == chart) else return)
+}
+
+pub fn Logbook.best_seal(self, commission: Commission) -> Seal? {
+  tries = @entries.filter(entry => entry.commission == commission)
+  closest = try tries.min_by(entry => entry.score.per_mille().abs())
+  closest.score.seal()
+}
