@@ -7,8 +7,8 @@
   --foreground: light-dark(#17303d, #efe7d3);
   --muted-foreground: light-dark(#52626a, #a5b5b9);
   --card: light-dark(#fffaf0, #152b37);
-  --muted: light-dark(#eae0c8, #1c3542);
-  --accent: light-dark(#eae0c8, #1c3542);
+  --muted: light-dark(#ede4ce, #1c3542);
+  --accent: light-dark(#ede4ce, #1c3542);
   --popover: var(--card);
   --primary-text: light-dark(#16566f, #8fcbe0);
   --border: light-dark(#d9cdb2, #2c4552);

@@ -1,7 +1,10 @@
 // The job in hand.
 import router
 import ./dredger
+import ./journal
 import ./rules/commission { Commission, Term }
+import ./rules/contours { coast_sketch }
+import ./rules/logbook { Entry }
 import ./rules/order { ChartNumber, Order, chart_count }
 import ./rules/pour { Pour }
 import ./rules/score { Score }
@@ -10,6 +13,7 @@ const pour_ms = 4000.0
 
 pub var order = Order(linked_chart() else any_chart(), linked_commission() else :crescent)
 pub var score: Score? = none
+pub var is_practice = false
 var has_been_refused = false
 
 // This follows whole strokes, so the terms don't flicker while the jet is open.
@@ -49,7 +53,19 @@ pub fn finish() {
 fn accept(earned: Score) {
   dredger.dock()
   @score = earned
+  @is_practice = not journal.record(entry_for(earned))
   @progress = if Window.matches_media("(prefers-reduced-motion: reduce)") { 1.0 } else { 0.0 }
+}
+
+fn entry_for(earned: Score) -> Entry {
+  Entry {
+    chart: @order.number,
+    commission: @order.commission,
+    score: earned,
+    coast: @inspection.found.coast,
+    lagoons: @inspection.found.lagoons.size,
+    sketch: coast_sketch(dredger.settled),
+  }
 }
 
 pub fn skip_pour() { @progress = 1.0 }

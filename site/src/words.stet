@@ -64,6 +64,12 @@ pub fn headline(score: Score) -> Text {
 
 pub fn percent(per_mille: Size) -> Text { "{per_mille / 10}.{per_mille % 10}%" }
 
+pub fn signed_percent(per_mille: Int) -> Text { sign(per_mille) + percent(per_mille.abs()) }
+
+pub fn sign(number: Int) -> Str {
+  if number > 0 { "+" } else if number < 0 { "−" } else { "" }
+}
+
 pub table award(seal: Seal?) -> Str {
   some(:gold)   => "Gold seal. You're within 2%, and the board is astonished."
   some(:silver) => "Silver seal. Come within 2% for gold."

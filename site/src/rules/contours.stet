@@ -1,7 +1,7 @@
 // Traces the lines along which the ground is at some height. The one at sea level is the coast.
 import vectors { Vec2, vec2 }
 import ./grid { Cell, cell_count, column_of, columns, row_of }
-import ./seabed { Height, Seabed }
+import ./seabed { Height, Seabed, sea_level }
 
 // In cells, from the chart's northwest corner.
 pub type Point = Vec2<F64>
@@ -60,4 +60,15 @@ fn follow(heights: [Height], level: Level, start: Cell, edit is_traced: List<Boo
 fn crossing(heights: [Height], level: Level, high: Cell, low: Cell) -> Point {
   share = F64(heights[high] - level) / F64(heights[high] - heights[low])
   center_of(high).mix(center_of(low), share.clamp(0.15, 0.85))
+}
+
+// The coast as an SVG path that's short enough to save, with just a few of its points.
+pub fn coast_sketch(bed: Seabed) -> Text {
+  var path = ""
+  for outline in outlines(bed, sea_level) {
+    corners = outline.chunks(4).map(run => "{run[0].x.to_fixed(0)} {run[0].y.to_fixed(0)}")
+    path.add("M{corners.join(" ")}Z")
+  }
+
+  path
 }

@@ -1,5 +1,4 @@
 import ./grid { cell_at }
-import ./seabed { sea_level }
 import ./shapes { has_bit }
 import ./survey { survey }
 

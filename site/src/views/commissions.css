@@ -23,6 +23,16 @@ h2 span { font-size: 0.8em; font-weight: 400 }
 .choices svg { width: 1.6rem; height: 1.6rem }
 .choices path { fill: none; stroke: currentColor; stroke-width: 3.4; stroke-linecap: round; stroke-linejoin: round }
 
+.earned {
+  position: absolute;
+  inset: -5px -4px auto auto;
+  width: 15px;
+  height: 15px;
+  border: 2px solid var(--background);
+  border-radius: 50%;
+  background: var(--seal);
+}
+
 .terms { display: flex; flex-wrap: wrap; gap: 0.2rem 1rem; margin: 0; padding: 0; list-style: none; font-weight: 500 }
 .terms li { display: flex; align-items: center; gap: 0.3rem; margin: 0 }
 .terms span { display: flex }

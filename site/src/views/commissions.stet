@@ -1,7 +1,9 @@
 // The commission in hand, its terms, and the others that can be taken up.
 import icons { Icon }
 import ../game
+import ../journal
 import ../rules/commission { Commission }
+import ../rules/score { Seal }
 import ../words
 
 pub view Briefing() {
@@ -11,19 +13,37 @@ pub view Briefing() {
       <p>{words.brief(game.order.commission)}</p>
     </hgroup>
     <div class="choices" role="group" aria-label="Commissions">
-      for commission in Commission.all {
-        <button
-          class="plain"
-          aria-label={commission.title}
-          data-tip={commission.title}
-          aria-pressed={commission == game.order.commission}
-          on.click={game.choose(commission)}
-        >
-          <svg viewBox="0 0 24 24" aria-hidden="true"><path d={emblem(commission)}/></svg>
-        </button>
-      }
+      for commission in Commission.all { <Choice commission={commission}/> }
     </div>
   </div>
+}
+
+view Choice(commission: Commission) {
+  live is_current = commission == game.order.commission
+
+  // A new seal would give the result away before the pour has shown it.
+  live best: Seal? = if @is_current and game.is_pouring {
+    none
+  } else {
+    journal.book.best_seal(commission)
+  }
+
+  live tip: Text = if @best is some(seal) {
+    "{commission.title}: {seal.title}"
+  } else {
+    commission.title
+  }
+
+  <button
+    class="plain"
+    aria-label={commission.title}
+    aria-pressed={@is_current}
+    data-tip={@tip}
+    on.click={game.choose(commission)}
+  >
+    <svg viewBox="0 0 24 24" aria-hidden="true"><path d={emblem(commission)}/></svg>
+    if @best is some(seal) { <span class="earned seal-{seal.name}"></span> }
+  </button>
 }
 
 pub view Terms() {

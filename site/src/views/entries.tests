@@ -1,0 +1,52 @@
+import test_tabs { BrowserTab, css }
+import ../playing { arc, finish, ground_at, open_game, sweep }
+
+with test_tabs
+
+fn play_ring(tab: BrowserTab, radius: F64) {
+  sweep(tab, arc(radius))
+  finish(tab)
+}
+
+test "a first try is logged and outlasts a reload, and a second is only practice" {
+  set_time_limit(120s)
+  tab = open_game("/?chart=3&shape=ring")
+  play_ring(tab, 45.0)
+  expect tab.count(css(".practice")) == 0
+  tab.reload()
+  play_ring(tab, 30.0)
+  expect tab.texts(css(".practice"))
+    == ["This was practice. Only your first try at a chart is logged."]
+  expect tab.attribute("Ring", "data-tip") == "Ring: Silver seal"
+
+  tab.click("Logbook")
+  expect tab.texts(css("tbody tr")) == ["Ring 1 2,318 2,228 3.3× 1 −3.9% Silver seal"]
+  sketch = tab.attribute(css(".shape path"), "d") else panic("there's no sketch")
+  expect sketch.bytes.count(letter => letter == 'M') == 2
+}
+
+test "two tabs write in one logbook, and an entry can be struck out" {
+  set_time_limit(120s)
+  (first, second) = (open_game("/?chart=3&shape=ring"), open_game("/?chart=10&shape=ring"))
+  sweep(first, arc(45.0))
+  play_ring(second, 45.0)
+  finish(first)
+  second.click("Logbook")
+  expect second.texts(css("tbody td:nth-child(7)")) == ["−3.9%", "+23.6%"]
+  second.click("Strike out no. 2")
+  second.click("Cancel")
+  second.click("Strike out no. 1")
+  second.click("Strike it out")
+  first.click("Logbook")
+  expect first.texts(css("tbody td:nth-child(7)")) == ["−3.9%"]
+}
+
+test "a refusal isn't logged, and the sand waits while the logbook is read" {
+  tab = open_game("/?chart=3&shape=ring")
+  sweep(tab, [(40, 60), (120, 60)])
+  tab.click("Finish")
+  tab.click("Logbook")
+  expect tab.has_text(css(".empty"), "Nothing is logged yet")
+  tab.click("Harbor")
+  expect ground_at(tab, 80, 60) == :sand
+}
