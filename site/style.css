@@ -9,9 +9,11 @@
   --card: light-dark(#fffaf0, #152b37);
   --muted: light-dark(#ede4ce, #1c3542);
   --accent: light-dark(#ede4ce, #1c3542);
+  --secondary: light-dark(#ede4ce, #1c3542);
   --popover: var(--card);
   --primary-text: light-dark(#16566f, #8fcbe0);
   --border: light-dark(#d9cdb2, #2c4552);
+  --input: light-dark(#857c68, #748b96);
   --font-heading: "Iowan Old Style", "Palatino Linotype", Palatino, Georgia, "Liberation Serif", serif;
   --sea: #16566f;
   --sand: #eed69c;
@@ -42,6 +44,7 @@ h2, h3 { font-family: var(--font-heading) }
 }
 
 .masthead h1 { margin: 0 auto 0 0; font-size: 1.6rem; font-style: italic }
+.masthead [role="tablist"] { margin-inline-end: 0.5rem; border: 0; box-shadow: none }
 
 .seal-gold { --seal: #e5b23a }
 .seal-silver { --seal: #b4bfc7 }

@@ -1,15 +1,39 @@
 // The logbook's screen.
 import ../journal
+import ../rules/findings { Trial, findings }
 import ./entries { Entries }
+import ./habits { Habits }
+import ./plot { Plot }
 
 pub view LogbookPage() {
+  live trials = journal.book.entries.map(entry => Trial.of(entry))
+  live found = findings(@trials)
+
   <div class="logbook">
-    if journal.book.entries.is_empty() {
+    if @trials.is_empty() {
       <p class="empty">
         "Nothing is logged yet. Finish a commission, and it will be entered here."
       </p>
     } else {
-      <div><Entries entries={journal.book.entries}/></div>
+      <Summary trials={@trials}/>
     }
+    <div class="findings">
+      <Habits found={@found}/>
+      <Plot found={@found}/>
+    </div>
+    if not @trials.is_empty() { <div><Entries entries={journal.book.entries}/></div> }
   </div>
+}
+
+view Summary(trials: List<Trial>) {
+  live mean_miss = trials.sum(trial => trial.surplus.abs()) / F64(trials.size)
+  live short = trials.count(trial => trial.surplus < 0.0)
+  live over = trials.count(trial => trial.surplus > 0.0)
+
+  <hgroup>
+    <h2>"You miss by {@mean_miss.to_fixed(1)}% on average"</h2>
+    <p>
+      "Of {trials.size.with_noun("commission", "commissions")}, {@short} fell short and {@over} ran over."
+    </p>
+  </hgroup>
 }

@@ -1,0 +1,63 @@
+import json
+import test_tabs { BrowserTab, css }
+import ../playing { open_game }
+import ../rules/logbook { Entry, Logbook }
+import ../rules/score { Score }
+
+with test_tabs
+
+// Each island has 2,827 cells, as a circle of radius 30 does, so 240 sides of coast make 1×.
+fn open_logbook(trials: [(Int, Int, Int)]) -> BrowserTab {
+  var book = Logbook()
+  for i, (model_area, coast, lagoons) in trials {
+    score = Score { model_area, built_area: 2827 }
+    _ = book.add(Entry { chart: i + 1, commission: :ring, score, coast, lagoons })
+  }
+
+  tab = open_game()
+  tab.store(:local, "logbook", json.encode(book))
+  tab.click("Logbook")
+  tab
+}
+
+// Without a lagoon the misses are +10%, 0% and -10% at 1×, 2× and 3×. With one, they're +25%, +15%
+// and +5% at 2×, 3× and 4×.
+const habitual: List<(Int, Int, Int)> = [
+  (2570, 240, 0), (2827, 480, 0), (3141, 720, 0), (2262, 480, 1), (2458, 720, 1), (2692, 959, 1),
+]
+
+test "the logbook tells a habit with coasts from an opposite one with lagoons" {
+  tab = open_logbook(habitual)
+  expect tab.texts(css("hgroup > *"))
+    == ["You miss by 10.8% on average", "Of 6 commissions, 1 fell short and 4 ran over."]
+  expect tab.texts(css(".habit > *")) == [
+    "Do long coasts inflate your estimates?",
+    "Yes. They make land look larger, so you stop sooner.",
+    "For each 1× of extra coast, you build less by 10.0% of the model, give or take 0.0.",
+    "Do lagoons inflate your estimates?",
+    "Just the opposite. They make land look smaller, so you spray more.",
+    "With a lagoon, and allowing for its coast, you build more by 25.0% of the model, give or take 0.0.",
+  ]
+}
+
+// The plot runs from 1× at x = 52 to 4× at 468, and y goes up from 132 by 4 for each percent.
+test "the plot puts each dot and line where its figures are" {
+  tab = open_logbook(habitual)
+  expect tab.texts(css("svg text"))[..9]
+    == ["−30%", "−15%", "Equal", "+15%", "+30%", "1×", "2×", "3×", "4×"]
+  expect tab.count(css(".solid circle")) == 3 and tab.count(css(".hollow circle")) == 3
+  expect place(tab, ".solid circle:first-of-type", ["cx", "cy"]) == [52.0, 92.0]
+  expect place(tab, ".solid .fit", ["x1", "y1", "x2", "y2"]) == [52.0, 92.0, 329.0, 172.0]
+  expect place(tab, ".hollow .fit", ["x1", "y1", "y2"]) == [191.0, 32.0, 112.0]
+}
+
+fn place(tab: BrowserTab, selector: Str, names: [Str]) -> List<F64> {
+  names.filter_map(name => tab.attribute(css(selector), name)?.to_float()).map(at => at.round())
+}
+
+test "two commissions are too few to judge by, and the logbook fits a phone" {
+  tab = open_logbook(habitual[2..4])
+  tab.resize(360, 700)
+  expect tab.texts(css(".answer")) == ["It's too soon to say.", "It's too soon to say."]
+  expect tab.count(css(".fit")) == 0 and not tab.overflows_horizontally(css("html"))
+}
