@@ -27,11 +27,11 @@ pub fn term_label(term: Term, commission: Commission) -> Text {
 }
 
 // How many there are, for the terms that count something.
-pub fn count_found(term: Term, found: Survey) -> Int? {
+pub fn count_found(term: Term, commission: Commission, found: Survey) -> Int? {
   match term {
     :islands => found.islands.size
     :lagoons => found.lagoons.size
-    :bays => found.deep_bays.size
+    :bays => commission.deep_bays(found).size
     else => none
   }
 }
@@ -48,7 +48,8 @@ pub fn refusal(term: Term, commission: Commission, found: Survey) -> Text {
     :lagoons if found.lagoons.size > commission.lagoons =>
       "Too many lagoons. Fill one in, or open it to the sea."
     :lagoons => "Too few lagoons. A lagoon needs dry land all the way round."
-    :bays if found.deep_bays.size > (commission.bays else 0) => "Too many deep bays. Fill one in."
+    :bays if commission.deep_bays(found).size > (commission.bays else 0) =>
+      "Too many deep bays. Fill one in."
     :bays => "Too few deep bays. Draw the arms out further, or dredge between them."
     :fair_shares => "The shares aren't fair. No island may be over three times the size of another."
     :wide_lagoons => "That's a puddle. A lagoon has to be at least a twelfth the size of your land."

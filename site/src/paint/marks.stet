@@ -1,8 +1,8 @@
 // What the surveyor writes on the player's chart.
 import browser
 import math
-import ../rules/contours { center_of }
-import ../rules/grid { columns, rows }
+import ../rules/grid { centroid, columns, rows }
+import ../rules/regions { Region }
 import ../rules/survey { Survey }
 
 pub const coral = "#ff7a5c"
@@ -15,10 +15,20 @@ pub fn circle_specks(pen: CanvasRenderingContext2D, found: Survey) {
   pen.line_width = 0.6
   for region in found.islands + found.lagoons {
     if region.size > largest_speck or region.size == found.area { continue }
-    middle = center_of(region[region.size / 2])
+    middle = centroid(region)
     pen.begin_path()
     pen.arc(middle.x, middle.y, 6, 0, math.tau)
     pen.stroke()
+  }
+}
+
+// An anchor shows which bays are deep enough to count.
+pub fn anchor_bays(pen: CanvasRenderingContext2D, bays: [Region]) {
+  anchor = "m0 -1.6 a0.7 0.7 0 1 1 0.01 0 v4.2 m-1.2 -3.2 h2.4 m-3.5 1.6 a2.45 2.45 0 0 0 4.6 0"
+  pen.stroke_style = "white"
+  pen.line_width = 0.4
+  for middle in bays.map(bay => centroid(bay)) {
+    pen.stroke(Path2D("M{middle.x} {middle.y} {anchor}"))
   }
 }
 

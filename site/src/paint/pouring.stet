@@ -1,8 +1,7 @@
 // Paints the model's land as it leaves one chart, crosses the desk and fills the other.
 import browser
 import vectors { vec2 }
-import ../rules/contours { Point, center_of }
-import ../rules/grid { Cell, column_of, columns, row_of, rows }
+import ../rules/grid { Cell, Point, center_of, column_of, columns, row_of, rows }
 import ../rules/pour { Pour }
 import ../rules/seabed { Seabed, sea_level }
 import ./marks { coral }

@@ -2,8 +2,7 @@
 import browser
 import math
 import vectors { vec2 }
-import ../rules/contours { Point }
-import ../rules/grid { rows }
+import ../rules/grid { Point, rows }
 import ../rules/jet { Jet }
 
 const waterline = F64(rows) - 2.5

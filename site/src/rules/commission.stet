@@ -1,5 +1,6 @@
 // The shapes that the harbor board orders, and the terms that it holds each one to.
 import json { Json }
+import ./regions { Region }
 import ./survey { Survey }
 
 // `bays` is none if the board doesn't mind how many deep bays there are.
@@ -22,8 +23,16 @@ pub fn Commission.next(self) -> Commission { Commission.all[(Int(self) + 1) % Co
 // lagoon. Both go by proportion, so neither hints at the size that's wanted.
 pub type Term = islands | lagoons | bays | fair_shares | wide_lagoons | no_copy
 
-pub const largest_to_smallest = 3
-pub const land_per_lagoon_cell = 12
+const largest_to_smallest = 3
+const land_per_lagoon_cell = 12
+const land_per_bay_cell = 4
+
+// A lone bay has to be a quarter the size of the land to count, and several share that between
+// them.
+pub fn Commission.deep_bays(self, found: Survey) -> List<Region> {
+  ordered = @bays else return []
+  found.bays.filter(bay => bay.size * ordered * land_per_bay_cell >= found.area)
+}
 
 // In the order that they're checked.
 pub fn Commission.terms(self) -> List<Term> {
@@ -39,7 +48,7 @@ pub fn Commission.is_met(self, term: Term, found: Survey, is_copy: Bool) -> Bool
   match term {
     :islands => found.islands.size == @islands
     :lagoons => found.lagoons.size == @lagoons
-    :bays => @bays is none or @bays == found.deep_bays.size
+    :bays => @bays is none or @bays == @deep_bays(found).size
     :fair_shares => found.islands.all(island => {
       found.islands.all(other => other.size <= island.size * largest_to_smallest)
     })

@@ -1,10 +1,7 @@
 // Traces the lines along which the ground is at some height. The one at sea level is the coast.
-import vectors { Vec2, vec2 }
-import ./grid { Cell, cell_count, column_of, columns, row_of }
+import ./grid { Cell, Point, cell_count, center_of, columns }
 import ./seabed { Height, Seabed, sea_level }
 
-// In cells, from the chart's northwest corner.
-pub type Point = Vec2<F64>
 pub type Outline = List<Point>
 
 // The ground at the chart's edge is below every level, so each outline is a closed loop.
@@ -18,8 +15,6 @@ table Side | step: Int {
 }
 
 fn Side.turned(self, quarters: Int) -> Side { Side.all[(Int(self) + quarters).floor_mod(4)] }
-
-pub fn center_of(cell: Cell) -> Point { vec2(F64(column_of(cell)) + 0.5, F64(row_of(cell)) + 0.5) }
 
 // An outline passes between the centers of the cells that reach `level` and those that don't.
 pub fn outlines(bed: Seabed, level: Level) -> List<Outline> {

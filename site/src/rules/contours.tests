@@ -1,4 +1,5 @@
-import ./grid { cell_at }
+import vectors { vec2 }
+import ./grid { cell_at, column_of, row_of }
 import ./shapes { has_bit }
 import ./survey { survey }
 

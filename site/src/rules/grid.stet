@@ -1,5 +1,6 @@
 // The one grid that every chart is drawn on. A chart has no size or scale of its own, so a cell of
 // the model always stands for as much ground as a cell of the new island.
+import vectors { Vec2, vec2 }
 
 pub const columns = 160
 pub const rows = 120
@@ -14,6 +15,9 @@ pub type Cell = Int where 0 <= it < cell_count
 // A yes or a no for each cell, such as whether it's dry.
 pub type Mask = List<Bool> where it.size == cell_count
 
+// In cells, from the chart's northwest corner.
+pub type Point = Vec2<F64>
+
 pub fn cell_at(x: Column, y: Row) -> Cell {
   claim column_of(result) == x and row_of(result) == y
 
@@ -22,6 +26,20 @@ pub fn cell_at(x: Column, y: Row) -> Cell {
 
 pub fn column_of(cell: Cell) -> Column { cell % columns }
 pub fn row_of(cell: Cell) -> Row { cell / columns }
+
+pub fn center_of(cell: Cell) -> Point { vec2(F64(column_of(cell)) + 0.5, F64(row_of(cell)) + 0.5) }
+
+pub fn centroid(cells: [Cell]) -> Point {
+  total = vec2(cells.sum(cell => center_of(cell).x), cells.sum(cell => center_of(cell).y))
+  total / F64(cells.size)
+}
+
+// This is none for a point that's off the chart.
+pub fn cell_under(point: Point) -> Cell? {
+  x = try Column.of(point.x.floor().to_int_clamped())
+  y = try Row.of(point.y.floor().to_int_clamped())
+  cell_at(x, y)
+}
 
 // How many cells lie between this one and the nearest edge of the chart.
 pub fn distance_to_edge(cell: Cell) -> Int {

@@ -1,7 +1,7 @@
 // Catches a tracing of the model that's been cut or holed to meet a commission's counts.
 import math
-import vectors { Vec2, vec2 }
-import ./grid { Cell, Column, Mask, Row, cell_at, cells_of, column_of, row_of }
+import vectors { vec2 }
+import ./grid { Mask, Point, cell_under, cells_of, center_of, centroid }
 
 // Plain crescents, rings and the rest lie no more than about three quarters on a model.
 const most_likeness = 0.82
@@ -15,8 +15,8 @@ pub fn likeness(land: Mask, model: Mask) -> F64 {
   (cells, model_cells) = (cells_of(land), cells_of(model))
   if cells.is_empty() or model_cells.is_empty() { return 0.0 }
   scale = (F64(model_cells.size) / F64(cells.size)).sqrt()
-  (center, model_center) = (center_of(cells), center_of(model_cells))
-  upright = cells.map(cell => (position(cell) - center) * scale)
+  (center, model_center) = (centroid(cells), centroid(model_cells))
+  upright = cells.map(cell => (center_of(cell) - center) * scale)
   flipped = upright.map(offset => vec2(-offset.x, offset.y))
 
   var best = 0
@@ -30,18 +30,6 @@ pub fn likeness(land: Mask, model: Mask) -> F64 {
   F64(best) / F64(cells.size)
 }
 
-fn count_on(model: Mask, center: Vec2<F64>, heading: Vec2<F64>, offsets: [Vec2<F64>]) -> Int {
-  offsets.count(offset => {
-    point = center + offset.rotate(heading)
-    x = Column.of(point.x.round().to_int_clamped()) else return false
-    y = Row.of(point.y.round().to_int_clamped()) else return false
-    model[cell_at(x, y)]
-  })
-}
-
-fn position(cell: Cell) -> Vec2<F64> { vec2(F64(column_of(cell)), F64(row_of(cell))) }
-
-fn center_of(cells: [Cell]) -> Vec2<F64> {
-  vec2(F64(cells.sum(cell => Int(column_of(cell)))), F64(cells.sum(cell => Int(row_of(cell)))))
-    / F64(cells.size)
+fn count_on(model: Mask, center: Point, heading: Point, offsets: [Point]) -> Int {
+  offsets.count(offset => cell_under(center + offset.rotate(heading)) is some(cell) and model[cell])
 }

@@ -5,16 +5,13 @@ import ./grid { Mask, area, cells_of, distance_to_edge, mask_where }
 import ./hull
 import ./regions { Region, neighbors, regions }
 
-// A bay is deep if it has a cell of water for every this many cells of land.
-pub const land_per_bay_cell = 7
-
 // `coast` counts the cell sides at which land meets water, whether that's the sea or a lagoon.
 pub data Survey {
   area: Size,
   coast: Int,
   islands: List<Region>,
   lagoons: List<Region>,
-  deep_bays: List<Region>,
+  bays: List<Region>,
 }
 
 pub fn survey(land: Mask) -> Survey {
@@ -27,7 +24,7 @@ pub fn survey(land: Mask) -> Survey {
     area: area(land),
     coast: cells_of(land).sum(cell => neighbors(cell, :sides).count(next => not land[next])),
     islands: islands_of(land),
-    deep_bays: deep_bays(land, lagoons),
+    bays: bays_of(land, lagoons),
     lagoons,
   }
 }
@@ -46,15 +43,14 @@ pub fn lagoons_of(land: Mask) -> List<Region> {
 }
 
 // A bay is the open water that a rope would cut off if it were pulled tight round all the land.
-fn deep_bays(land: Mask, lagoons: [Region]) -> List<Region> {
+fn bays_of(land: Mask, lagoons: [Region]) -> List<Region> {
   roped = hull.enclosed_by(land)
   var sheltered: Mask = mask_where(cell => roped[cell] and not land[cell])
   for lagoon in lagoons {
     for cell in lagoon { sheltered[cell] = false }
   }
 
-  land_area = area(land)
-  regions(sheltered, :sides).filter(bay => bay.size * land_per_bay_cell >= land_area)
+  regions(sheltered, :sides)
 }
 
 // How many times longer a coast is than that of a round island of the same area. Unlike the plain

@@ -2,11 +2,11 @@ import ./shapes { crescent, discs, has_bit, ring, shape, sketch }
 
 fn counts(land: Mask) -> (Int, Int, Int) {
   found = survey(land)
-  (found.islands.size, found.lagoons.size, found.deep_bays.size)
+  (found.islands.size, found.lagoons.size, found.bays.size)
 }
 
 test "open water has nothing to measure" {
-  expect survey(sketch([])) == Survey { area: 0, coast: 0, islands: [], lagoons: [], deep_bays: [] }
+  expect survey(sketch([])) == Survey { area: 0, coast: 0, islands: [], lagoons: [], bays: [] }
 }
 
 test "a lagoon adds to the coast and not to the area" {
@@ -26,12 +26,12 @@ test "an islet in a lagoon is an island of its own" {
 
 test "a gap in a ring turns its lagoon into a bay" {
   found = survey(sketch(["####", "#...", "####"]))
-  expect found.lagoons == [] and found.deep_bays.map(bay => bay.size) == [3]
+  expect found.lagoons == [] and found.bays.map(bay => bay.size) == [3]
 }
 
-test "only deep bays are counted" {
+test "each hollow in the outer coast is a bay" {
   expect counts(discs([(80, 60, 30)])) == (1, 0, 0)
-  expect counts(discs([(80, 60, 30)], holes: [(110, 60, 8)])) == (1, 0, 0)
+  expect counts(discs([(80, 60, 30)], holes: [(110, 60, 8)])) == (1, 0, 1)
   expect counts(crescent()) == (1, 0, 1)
   expect counts(ring()) == (1, 1, 0)
   expect counts(sketch(["####", "#...", "####", "...#", "####"])) == (1, 0, 2)

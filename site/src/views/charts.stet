@@ -1,12 +1,13 @@
 // The model's chart and the player's, side by side.
 import browser
+import vectors { vec2 }
 import ../dredger
 import ../game
 import ../paint/marks
 import ../paint/pouring
 import ../paint/sheet
 import ../paint/terrain
-import ../rules/grid { Cell, Column, Row, cell_at, columns, rows }
+import ../rules/grid { Cell, cell_under, columns }
 import ./ship { Ship }
 import ./stream { Stream }
 
@@ -23,14 +24,7 @@ view ModelChart() {
     restart on game.order, game.pour, game.progress
 
     await next_draw()
-    sheet.paint_chart(document.element("canvas#model"), pen => {
-      terrain.paint_sea(pen, game.order.model)
-      if game.pour is some(pour) {
-        pouring.paint_draining(pen, game.order.model, pour, game.progress)
-      } else {
-        terrain.paint_land(pen, game.order.model, :green)
-      }
-    })
+    sheet.paint_chart(document.element("canvas#model"), pen => paint_model(pen))
   }
 
   <figure>
@@ -47,16 +41,10 @@ view ModelChart() {
 
 view WaterChart() {
   task paint {
-    restart on dredger.bed, dredger.is_pumping, game.pour, game.progress
+    restart on dredger.bed, dredger.is_pumping, game.order.commission, game.pour, game.progress
 
     await next_draw()
-    sheet.paint_chart(document.element("canvas#water"), pen => {
-      terrain.paint_sea(pen, dredger.bed)
-      terrain.paint_land(pen, dredger.bed, :sand)
-      if game.pour is some(pour) { pouring.paint_filling(pen, dredger.bed, pour, game.progress) }
-      if not dredger.is_pumping { marks.circle_specks(pen, game.inspection.found) }
-      if not dredger.has_sand { marks.write_invitation(pen) }
-    })
+    sheet.paint_chart(document.element("canvas#water"), pen => paint_water(pen))
   }
 
   <figure>
@@ -68,11 +56,11 @@ view WaterChart() {
       role="img"
       aria-label="Your chart"
       on.pointerdown={
-        if event.button == 0 and cell_under(event) is some(cell) {
+        if event.button == 0 and aim_of(event) is some(cell) {
           dredger.open_jet(:pointer(event.id), cell)
         }
       }
-      on.pointermove={dredger.move_jet(:pointer(event.id), cell_under(event))}
+      on.pointermove={dredger.move_jet(:pointer(event.id), aim_of(event))}
       on.pointerleave={dredger.move_jet(:pointer(event.id), none)}
       on.pointerup={dredger.release(:pointer(event.id))}
       on.pointercancel={dredger.release(:pointer(event.id))}
@@ -81,8 +69,28 @@ view WaterChart() {
   </figure>
 }
 
-fn cell_under(event: PointerEvent) -> Cell? {
-  x = try Column.of((event.x / event.width * F64(columns)).floor().to_int_clamped())
-  y = try Row.of((event.y / event.height * F64(rows)).floor().to_int_clamped())
-  cell_at(x, y)
+fn aim_of(event: PointerEvent) -> Cell? {
+  cell_under(vec2(event.x, event.y) * (F64(columns) / event.width))
+}
+
+fn paint_model(pen: CanvasRenderingContext2D) {
+  terrain.paint_sea(pen, game.order.model)
+  if game.pour is some(pour) {
+    pouring.paint_draining(pen, game.order.model, pour, game.progress)
+  } else {
+    terrain.paint_land(pen, game.order.model, :green)
+  }
+}
+
+fn paint_water(pen: CanvasRenderingContext2D) {
+  terrain.paint_sea(pen, dredger.bed)
+  terrain.paint_land(pen, dredger.bed, :sand)
+  if game.pour is some(pour) {
+    pouring.paint_filling(pen, dredger.bed, pour, game.progress)
+  } else if not dredger.has_sand {
+    marks.write_invitation(pen)
+  } else if not dredger.is_pumping {
+    marks.circle_specks(pen, game.inspection.found)
+    marks.anchor_bays(pen, game.order.commission.deep_bays(game.inspection.found))
+  }
 }

@@ -68,7 +68,9 @@ pub view Terms() {
           />
         </span>
         {words.term_label(term, game.order.commission)}
-        if is_unmet and words.count_found(term, game.inspection.found) is some(count) {
+        if is_unmet
+            and words.count_found(term, game.order.commission, game.inspection.found)
+              is some(count) {
           " (you have {count})"
         }
       </li>

@@ -24,3 +24,12 @@ test "a link that makes no sense starts an ordinary game" {
   tab = open_game("/?chart=-4&shape=teapot")
   expect tab.texts(css("h2")) == ["Crescent, with as much land as the model"]
 }
+
+test "a stray speck counts as an island, and is circled" {
+  tab = open_game("/?chart=3&shape=ring")
+  sweep(tab, [(20, 80), (100, 80)])
+  tab.click("Fine nozzle")
+  sweep(tab, [(130, 30), (132, 30)])
+  expect tab.has_text(css(".unmet"), "1 island (you have 2)")
+  expect ground_at(tab, 131, 24) == :coral and ground_at(tab, 131, 36) == :coral
+}

@@ -3,7 +3,7 @@ import browser
 import ../dredger
 import ../paint/sheet
 import ../paint/ship as picture
-import ../rules/contours { center_of }
+import ../rules/grid { center_of }
 
 const anchorage = 133.0
 const cells_per_second = 45.0
