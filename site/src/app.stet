@@ -1,6 +1,10 @@
 import widgets/dialog
+import widgets/shortcuts
 import widgets/tabs
 import widgets/tooltips
+import ./commands
+import ./dredger
+import ./helm
 import ./views/harbor { Harbor }
 import ./views/logbook_page { LogbookPage }
 
@@ -10,9 +14,22 @@ table Screen | title: Str {
 }
 
 var screen = Screen.harbor
+var listener = shortcuts.Listener()
+
+// A chart that's off the screen won't hear its pointer or its keys being let go.
+fn show(chosen: Screen) {
+  helm.release_all()
+  dredger.shut_jet()
+  @screen = chosen
+}
+
+fn press(event: KeyEvent) {
+  if @screen != :harbor { return }
+  commands.perform(@listener.press(event, commands.all) else return)
+}
 
 view Page() {
-  <div class="desk">
+  <div class="desk" on.keydown={press(event)}>
     <header class="masthead">
       <h1>"An Island Just as Big"</h1>
       <tabs.Tabs
@@ -20,7 +37,7 @@ view Page() {
         aria-label="Screens"
         items={Screen.all}
         selected={@screen}
-        on.select={@screen = value}
+        on.select={show(value)}
       >
         view label(choice) { {choice.title} }
       </tabs.Tabs>

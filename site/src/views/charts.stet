@@ -3,6 +3,7 @@ import browser
 import vectors { vec2 }
 import ../dredger
 import ../game
+import ../helm
 import ../paint/marks
 import ../paint/pouring
 import ../paint/sheet
@@ -53,8 +54,13 @@ view WaterChart() {
       id="water"
       width={sheet.width}
       height={sheet.height}
-      role="img"
-      aria-label="Your chart"
+      role="application"
+      aria-label="Your water. Aim with the arrow keys, and hold Space to run the jet."
+      tabindex={if dredger.is_docked { -1 } else { 0 }}
+      on.keydown={helm.press(event)}
+      on.keyup={helm.release(event)}
+      on.blur={helm.release_all()}
+      on.contextmenu={if dredger.is_pumping { event.prevent_default() }}
       on.pointerdown={
         if event.button == 0 and aim_of(event) is some(cell) {
           dredger.open_jet(:pointer(event.id), cell)
