@@ -10,6 +10,8 @@
   --muted: light-dark(#ede4ce, #1c3542);
   --accent: light-dark(#ede4ce, #1c3542);
   --secondary: light-dark(#ede4ce, #1c3542);
+  --success-mark: var(--green-ink);
+  --warning-mark: var(--coral-ink);
   --popover: var(--card);
   --primary-text: light-dark(#16566f, #8fcbe0);
   --border: light-dark(#d9cdb2, #2c4552);

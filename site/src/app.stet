@@ -1,11 +1,13 @@
 import widgets/dialog
 import widgets/shortcuts
 import widgets/tabs
+import widgets/toasts
 import widgets/tooltips
 import ./commands
 import ./dredger
 import ./helm
 import ./views/harbor { Harbor }
+import ./views/help { Help }
 import ./views/logbook_page { LogbookPage }
 
 table Screen | title: Str {
@@ -41,6 +43,7 @@ view Page() {
       >
         view label(choice) { {choice.title} }
       </tabs.Tabs>
+      <Help/>
     </header>
     <main>
       <tabs.Panel id="screens">
@@ -51,6 +54,7 @@ view Page() {
       </tabs.Panel>
     </main>
     <dialog.ConfirmDialog/>
+    <toasts.ToastList/>
     <tooltips.Tooltips/>
   </div>
 }

@@ -81,3 +81,18 @@ test "a second finger neither moves the jet nor shuts it, and an interrupted tou
   expect ground_at(tab, 80, 30) == :sand and ground_at(tab, 137, 30) == :water
   expect ground_at(tab, 80, 90) == :water and ground_at(tab, 30, 60) == :water
 }
+
+test "the shortcuts rest while the help is open" {
+  tab = open_game()
+  tab.click("How to play")
+  tab.press("d")
+  tab.click("Close")
+  expect tab.attribute("Dredge", "aria-pressed") == "false"
+  tab.press("d")
+  expect tab.attribute("Dredge", "aria-pressed") == "true"
+}
+
+test "random steps break nothing" {
+  set_time_limit(120s)
+  open_game().run_random_steps(30)
+}

@@ -2,6 +2,7 @@
 import icons { Icon }
 import ../game
 import ../words
+import ./challenge { Challenge }
 import ./charts { Charts }
 import ./commissions { Briefing, Terms }
 import ./result { Reckoning, Verdict }
@@ -41,6 +42,7 @@ view Controls() {
         "Next commission"
         <Icon name={icons.arrow_right}/>
       </button>
+      <Challenge/>
     </div>
   } else {
     <Toolbar/>

@@ -55,3 +55,14 @@ test "finished land can't be changed, and the next commission starts afresh" {
   expect not tab.is_visible("Chart 3") and tab.address() == "/"
   expect ground_at(tab, 80, 25) == :water and tab.is_disabled("Undo")
 }
+
+test "a dare links to the same chart and commission" {
+  tab = open_game()
+  tab.click("Ring")
+  sweep(tab, arc(35.0))
+  finish(tab)
+  tab.click("Dare a friend")
+  (_, query) = (tab.copied() else "").cut('?')
+  friend = open_game("/?{query else ""}")
+  expect friend.texts(css("h2, figcaption")) == tab.texts(css("h2, figcaption"))
+}
