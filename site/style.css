@@ -3,15 +3,13 @@
 @palette { color: #16566f }
 
 :root {
-  --background: light-dark(#f6efdf, #0e1f29);
+  --background: light-dark(#faf5e8, #0e1f29);
   --foreground: light-dark(#17303d, #efe7d3);
   --muted-foreground: light-dark(#52626a, #a5b5b9);
-  --card: light-dark(#fffaf0, #152b37);
-  --muted: light-dark(#ede4ce, #1c3542);
-  --accent: light-dark(#ede4ce, #1c3542);
-  --secondary: light-dark(#ede4ce, #1c3542);
-  --success-mark: var(--green-ink);
-  --warning-mark: var(--coral-ink);
+  --card: light-dark(#fffdf8, #152b37);
+  --muted: light-dark(#f2ead6, #1c3542);
+  --accent: light-dark(#f2ead6, #1c3542);
+  --secondary: light-dark(#f2ead6, #1c3542);
   --popover: var(--card);
   --primary-text: light-dark(#16566f, #8fcbe0);
   --border: light-dark(#d9cdb2, #2c4552);
@@ -38,7 +36,6 @@ h2, h3 { font-family: var(--font-heading) }
 
 .masthead {
   display: flex;
-  flex-wrap: wrap;
   align-items: center;
   gap: 0 0.5rem;
   padding-bottom: 0.4rem;
@@ -46,7 +43,7 @@ h2, h3 { font-family: var(--font-heading) }
 }
 
 .masthead h1 { margin: 0 auto 0 0; font-size: 1.6rem; font-style: italic }
-.masthead [role="tablist"] { margin-inline-end: 0.5rem; border: 0; box-shadow: none }
+.masthead [role="tablist"] { flex: none; margin-inline-end: 0.5rem; border: 0; box-shadow: none }
 
 .seal-gold { --seal: #e5b23a }
 .seal-silver { --seal: #b4bfc7 }
@@ -54,5 +51,7 @@ h2, h3 { font-family: var(--font-heading) }
 .seal-none { --seal: #7fb5ba }
 
 @media (max-width: 760px) {
-  :root { --gutter: 0.75rem }
+  :root { --gutter: 0.75rem; --spacing: 4.25px; --font-size: 14px }
+  .desk { padding-top: 0.25rem }
+  .masthead h1 { font-size: 1.2rem; line-height: 1 }
 }

@@ -46,7 +46,7 @@ fn paint_flag(pen: CanvasRenderingContext2D, foot: Point, text: Str) {
   pen.font = "600 4.6px Georgia, serif"
   width = pen.measure_text(text).width + 5.0
   left = (foot.x - width / 2.0).clamp(2.0, F64(columns - 10) - width)
-  top = if foot.y > 14.0 { foot.y - 13.0 } else { foot.y + 12.0 }
+  top = if foot.y > 8.0 { max(0.5, foot.y - 13.0) } else { foot.y + 12.0 }
   pen.fill_style = "#fffaf0"
   pen.fill_rect(foot.x - 0.15, top, 0.3, foot.y - top - 0.5)
   pen.begin_path()

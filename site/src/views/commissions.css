@@ -42,6 +42,7 @@ h2 span { font-size: 0.8em; font-weight: 400 }
 @media (max-width: 760px) {
   .briefing { flex-direction: column-reverse; align-items: stretch; margin-block: 0.5rem }
   h2 { font-size: 1.25rem }
+  .terms { column-gap: 0.6rem; font-size: 0.82rem }
   hgroup p { font-size: 0.85rem; line-height: 1.3 }
   .choices button { flex: 1; width: 0; min-width: 0; height: 2.3rem; min-height: 0 }
 }

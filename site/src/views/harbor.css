@@ -4,6 +4,9 @@
   align-items: start;
   gap: 0.75rem var(--gutter);
   margin-top: 1rem;
+
+  /* If this shrank during the pour, a page that was scrolled would jump. */
+  min-height: 6rem;
 }
 
 .controls { display: flex; flex-wrap: wrap; align-items: center; justify-content: space-between; gap: 0.6rem }
@@ -20,5 +23,6 @@ p { margin: 0.4rem 0 0 }
 }
 
 @media (max-width: 760px) {
-  .bench { display: flex; flex-direction: column-reverse; align-items: stretch; margin-top: 0.6rem }
+  .bench { grid-template-columns: minmax(0, 1fr); align-content: start; min-height: 9.5rem; margin-top: 0.6rem }
+  .pouring { font-size: 1.1rem }
 }

@@ -66,3 +66,12 @@ test "a dare links to the same chart and commission" {
   friend = open_game("/?{query else ""}")
   expect friend.texts(css("h2, figcaption")) == tab.texts(css("h2, figcaption"))
 }
+
+test "on a phone, both charts and the verdict are in view together" {
+  tab = open_game("/?chart=3&shape=ring")
+  tab.resize(390, 844)
+  sweep(tab, arc(35.0))
+  finish(tab)
+  verdict = tab.bounding_box(css(".verdict"))
+  expect tab.bounding_box(css("#model")).y >= 0.0 and verdict.y + verdict.height <= 844.0
+}

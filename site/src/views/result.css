@@ -31,3 +31,12 @@ dt { margin: 0; font-size: 0.85rem; color: var(--muted-foreground) }
 dd { margin: 0; font: 600 1.4rem var(--font-heading); font-variant-numeric: lining-nums }
 dd small { font-size: 0.9rem; font-weight: 400 }
 .miss dd { color: var(--coral-ink) }
+
+@media (max-width: 760px) {
+  h3 { font-size: 1.7rem }
+  .wax { width: 3.5rem; height: 3.5rem; outline-offset: -6px }
+  .wax :global(svg) { width: 1.6rem; height: 1.6rem }
+  .reckoning { column-gap: 0.9rem }
+  dt { font-size: 0.75rem }
+  dd { font-size: 1.1rem }
+}
