@@ -7,9 +7,9 @@
   --foreground: light-dark(#17303d, #efe7d3);
   --muted-foreground: light-dark(#52626a, #a5b5b9);
   --card: light-dark(#fffdf8, #152b37);
-  --muted: light-dark(#f2ead6, #1c3542);
-  --accent: light-dark(#f2ead6, #1c3542);
-  --secondary: light-dark(#f2ead6, #1c3542);
+  --muted: light-dark(#f2ead6, #18303c);
+  --accent: light-dark(#f2ead6, #18303c);
+  --secondary: light-dark(#f2ead6, #18303c);
   --popover: var(--card);
   --primary-text: light-dark(#16566f, #8fcbe0);
   --border: light-dark(#d9cdb2, #2c4552);
