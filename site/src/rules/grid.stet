@@ -43,6 +43,12 @@ pub fn cell_under(point: Point) -> Cell? {
 
 // How many cells lie between this one and the nearest edge of the chart.
 pub fn distance_to_edge(cell: Cell) -> Int {
+  claim (result == 0)
+    == (column_of(cell) == 0
+      or column_of(cell) == columns - 1
+      or row_of(cell) == 0
+      or row_of(cell) == rows - 1)
+
   (x, y) = (column_of(cell), row_of(cell))
   min(min(x, columns - 1 - x), min(y, rows - 1 - y))
 }

@@ -1,7 +1,7 @@
 // Measures the land on a chart. Dry cells that meet at a corner are one island, and water can't
 // pass between them, so a wall that looks closed is closed.
 import math
-import ./grid { Mask, area, cells_of, distance_to_edge, mask_where }
+import ./grid { Cell, Mask, area, cells_of, distance_to_edge, mask_where }
 import ./hull
 import ./regions { Region, neighbors, regions }
 
@@ -38,8 +38,19 @@ pub fn lagoons_of(land: Mask) -> List<Region> {
     every cell in lagoon { not land[cell] and distance_to_edge(cell) > 0 }
   }
 
-  water = mask_where(cell => not land[cell])
-  regions(water, :sides).filter(body => body.all(cell => distance_to_edge(cell) > 0))
+  claim every lagoon in result { regions(water_of(land), :sides).has(lagoon) }
+
+  // No enclosed water is missed, however little of it there is.
+  claim result.size == regions(water_of(land), :sides)
+    .count(body => every cell in body { distance_to_edge(cell) > 0 })
+
+  regions(water_of(land), :sides).filter(body => body.all(cell => distance_to_edge(cell) > 0))
+}
+
+fn water_of(land: Mask) -> Mask {
+  claim every cell: Cell { result[cell] != land[cell] }
+
+  mask_where(cell => not land[cell])
 }
 
 // A bay is the open water that a rope would cut off if it were pulled tight round all the land.

@@ -50,3 +50,11 @@ test "a refusal isn't logged, and the sand waits while the logbook is read" {
   tab.click("Harbor")
   expect ground_at(tab, 80, 60) == :sand
 }
+
+test "a score is still given when the logbook is damaged and nothing can be saved" {
+  tab = open_game("/?chart=3&shape=ring")
+  tab.store(:local, "logbook", "waterlogged")
+  tab.set_storage_full(true)
+  play_ring(tab, 45.0)
+  expect tab.is_visible("3.9% short") and tab.count(css(".practice")) == 0
+}
