@@ -5,30 +5,53 @@ import ../rules/grid { Cell, Point, center_of, column_of, columns, row_of, rows 
 import ../rules/pour { Pour }
 import ../rules/seabed { Seabed, sea_level }
 import ./marks { coral }
+import ./sheet
 import ./terrain
 
 const grain_colors: List<Text> = ["#4a854d", "#669e55", "#8bb660", "#b3cb72"]
 
-pub fn paint_draining(pen: CanvasRenderingContext2D, model: Seabed, pour: Pour, progress: F64) {
-  coast = terrain.contour(model, sea_level)
-  pen.fill_style = "rgb(22 86 111 / 0.75)"
-  pen.fill(coast, :evenodd)
-  pen.stroke_style = "rgb(255 255 255 / 0.8)"
-  pen.line_width = 0.3
-  pen.stroke(coast)
-  paint_part(pen, model, :green, pour.sources[pour.departed(progress)..])
+// A chart with none of the model's land on it, and with all that it can hold. Each frame of the
+// pour shows some cells of the second over the first.
+pub type Layers { empty: HTMLCanvasElement, full: HTMLCanvasElement }
+
+pub fn model_layers(model: Seabed) -> Layers {
+  empty = sheet.picture(pen => {
+    terrain.paint_sea(pen, model)
+    coast = terrain.contour(model, sea_level)
+    pen.fill_style = "rgb(22 86 111 / 0.75)"
+    pen.fill(coast, :evenodd)
+    pen.stroke_style = "rgb(255 255 255 / 0.8)"
+    pen.line_width = 0.3
+    pen.stroke(coast)
+  })
+
+  Layers { empty, full: sheet.picture(pen => terrain.paint_land(pen, model, :green)) }
+}
+
+pub fn built_layers(built: Seabed) -> Layers {
+  empty = sheet.picture(pen => {
+    terrain.paint_sea(pen, built)
+    terrain.paint_land(pen, built, :sand)
+  })
+
+  Layers { empty, full: sheet.picture(pen => terrain.paint_land(pen, built, :turf)) }
+}
+
+pub fn paint_draining(pen: CanvasRenderingContext2D, layers: Layers, pour: Pour, progress: F64) {
+  paint_layers(pen, layers, pour.sources[pour.departed(progress)..])
   if progress >= 1.0 { paint_miss(pen, pour.left_over(), "Shortage") }
 }
 
-pub fn paint_filling(pen: CanvasRenderingContext2D, built: Seabed, pour: Pour, progress: F64) {
-  paint_part(pen, built, :turf, pour.targets[..pour.arrived(progress)])
+pub fn paint_filling(pen: CanvasRenderingContext2D, layers: Layers, pour: Pour, progress: F64) {
+  paint_layers(pen, layers, pour.targets[..pour.arrived(progress)])
   if progress >= 1.0 { paint_miss(pen, pour.unfilled(), "Surplus") }
 }
 
-fn paint_part(pen: CanvasRenderingContext2D, bed: Seabed, cover: terrain.Cover, cells: [Cell]) {
+fn paint_layers(pen: CanvasRenderingContext2D, layers: Layers, full_cells: [Cell]) {
+  pen.draw_image(layers.empty, 0, 0, columns, rows)
   pen.save()
-  pen.clip(squares(cells))
-  terrain.paint_land(pen, bed, cover)
+  pen.clip(squares(full_cells))
+  pen.draw_image(layers.full, 0, 0, columns, rows)
   pen.restore()
 }
 

@@ -16,6 +16,15 @@ pub fn paint_chart(canvas: HTMLCanvasElement, paint: fn(CanvasRenderingContext2D
   })
 }
 
+// A picture off the screen, for what would be slow to paint again in every frame.
+pub fn picture(paint: fn(CanvasRenderingContext2D)) -> HTMLCanvasElement {
+  canvas = document.create_element("canvas")
+  canvas.width = width
+  canvas.height = height
+  paint_in_cells(canvas, paint)
+  canvas
+}
+
 // Wipes the canvas, and gives `paint` a pen that measures in cells.
 pub fn paint_in_cells(canvas: HTMLCanvasElement, paint: fn(CanvasRenderingContext2D)) {
   pen = canvas.get_context("2d") else return

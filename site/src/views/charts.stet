@@ -22,10 +22,10 @@ pub view Charts() {
 
 view ModelChart() {
   task paint {
-    restart on game.order, game.pour, game.progress
+    restart on game.order, game.pour
 
     await next_draw()
-    sheet.paint_chart(document.element("canvas#model"), pen => paint_model(pen))
+    await paint_model(document.element("canvas#model"))
   }
 
   <figure>
@@ -42,10 +42,10 @@ view ModelChart() {
 
 view WaterChart() {
   task paint {
-    restart on dredger.bed, dredger.is_pumping, game.order.commission, game.pour, game.progress
+    restart on dredger.bed, dredger.is_pumping, game.order.commission, game.pour
 
     await next_draw()
-    sheet.paint_chart(document.element("canvas#water"), pen => paint_water(pen))
+    await paint_water(document.element("canvas#water"))
   }
 
   <figure>
@@ -79,24 +79,42 @@ fn aim_of(event: PointerEvent) -> Cell? {
   cell_under(vec2(event.x, event.y) * (F64(columns) / event.width))
 }
 
-fn paint_model(pen: CanvasRenderingContext2D) {
-  terrain.paint_sea(pen, game.order.model)
+fn paint_model(canvas: HTMLCanvasElement) {
   if game.pour is some(pour) {
-    pouring.paint_draining(pen, game.order.model, pour, game.progress)
+    layers = pouring.model_layers(game.order.model)
+    await follow_pour(canvas, pen => pouring.paint_draining(pen, layers, pour, game.progress))
   } else {
-    terrain.paint_land(pen, game.order.model, :green)
+    sheet.paint_chart(canvas, pen => {
+      terrain.paint_sea(pen, game.order.model)
+      terrain.paint_land(pen, game.order.model, :green)
+    })
   }
 }
 
-fn paint_water(pen: CanvasRenderingContext2D) {
+fn paint_water(canvas: HTMLCanvasElement) {
+  if game.pour is some(pour) {
+    layers = pouring.built_layers(dredger.bed)
+    await follow_pour(canvas, pen => pouring.paint_filling(pen, layers, pour, game.progress))
+  } else {
+    sheet.paint_chart(canvas, pen => paint_work(pen))
+  }
+}
+
+fn paint_work(pen: CanvasRenderingContext2D) {
   terrain.paint_sea(pen, dredger.bed)
   terrain.paint_land(pen, dredger.bed, :sand)
-  if game.pour is some(pour) {
-    pouring.paint_filling(pen, dredger.bed, pour, game.progress)
-  } else if not dredger.has_sand {
+  if not dredger.has_sand {
     marks.write_invitation(pen)
   } else if not dredger.is_pumping {
     marks.circle_specks(pen, game.inspection.found)
     marks.anchor_bays(pen, game.order.commission.deep_bays(game.inspection.found))
+  }
+}
+
+fn follow_pour(canvas: HTMLCanvasElement, paint_frame: fn(CanvasRenderingContext2D)) {
+  loop {
+    shown = game.progress
+    sheet.paint_chart(canvas, paint_frame)
+    await until game.progress != shown
   }
 }
