@@ -43,6 +43,8 @@ pub fn regions(mask: Mask, joining: Joining) -> List<Region> {
   var found = List<Region>()
   for cell in 0..cell_count {
     invariant every earlier in 0..cell { not left[earlier] }
+
+    // What's been found is finished, and it and `left` share the mask between them.
     invariant every region in found { is_connected(region, joining) }
     invariant every region in found { is_whole(region, mask, joining) }
     invariant every other: Cell {
@@ -85,7 +87,6 @@ fn flood(edit left: Mask, start: Cell, joining: Joining) -> Region {
   var visited = 0
   left[start] = false
   while visited < region.size {
-    invariant 0 <= visited <= region.size
     invariant is_taken(region, old left, left) and region.has(start)
     invariant is_connected(region, joining)
     invariant every i in 0..visited { is_cut_off(region[i], left, joining) }
@@ -93,9 +94,7 @@ fn flood(edit left: Mask, start: Cell, joining: Joining) -> Region {
     from = region[visited]
     around = neighbors(from, joining)
     for at, next in around {
-      invariant visited < region.size and region[visited] == from
       invariant is_taken(region, old left, left) and region.has(start)
-      invariant is_connected(region, joining)
       invariant every i in 0..visited { is_cut_off(region[i], left, joining) }
       invariant every i in 0..at { not left[around[i]] }
 
