@@ -22,6 +22,8 @@ pub type Order {
 
 // A number always gives the same model, so that a friend can be sent the same job.
 pub fn Order.new(number: ChartNumber, commission: Commission) -> Order {
+  claim result.number == number and result.commission == commission
+
   var rng = random.new(number)
   loop {
     model = ragged_island(edit rng)
@@ -32,7 +34,12 @@ pub fn Order.new(number: ChartNumber, commission: Commission) -> Order {
   }
 }
 
-pub fn Order.change_commission(edit self, commission: Commission) { @commission = commission }
+pub fn Order.change_commission(edit self, commission: Commission) {
+  claim @commission == commission
+  claim @number == old @number and @model == old @model and @model_land == old @model_land
+
+  @commission = commission
+}
 
 fn suits_no_commission(land: Mask) -> Bool {
   found = survey(land)

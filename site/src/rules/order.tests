@@ -1,3 +1,4 @@
+import crc
 import ./grid { cells_of, column_of, mask_where }
 import ./shapes { discs, example, shape }
 import ./survey { coast_ratio }
@@ -14,6 +15,29 @@ test "a model is one ragged island, which no honest shape is taken for a copy of
 test "a chart's number decides its model" {
   expect Order(7, :ring).model == Order(7, :twins).model
   expect Order(7, :ring).model != Order(8, :ring).model
+}
+
+// A checksum of every cell of these charts' models.
+fn fingerprint(numbers: [ChartNumber]) -> u32 {
+  cells = numbers.flat_map(number => Order(number, :ring).model_land)
+  crc.crc32(0, cells.map(is_dry => if is_dry { u8(1) } else { u8(0) }))
+}
+
+// Links that have been sent and logbooks that have been saved name these islands by number. So if
+// either of the next two tests fails, undo the change, and don't write in the new checksums. Most
+// charts pass over an island that would suit a commission, so even a change to a term can do it.
+test "a chart is the island that it has always been" {
+  expect fingerprint([1]) == 0x444ee540   // Its first island is too small.
+  expect fingerprint([2]) == 0xfd44d238   // Its first would pass as a crescent.
+  expect fingerprint([7]) == 0xae6da37f   // Its first would pass as a serpent.
+  expect fingerprint([42]) == 0x3da1b451  // Its first would pass as a compass rose.
+  expect fingerprint([12]) == 0x52556f97  // Its first is kept.
+  expect fingerprint([999_999]) == 0xcee8fad9
+}
+
+test "so are a hundred charts from all over the range" {
+  set_time_limit(120s)
+  expect fingerprint(List.filled_by(100, i => 9973 * (i + 1))) == 0x811df86b
 }
 
 test "islands are checked first, then lagoons, and only then size" {

@@ -29,3 +29,11 @@ test "both charts show land on just the cells that are counted" {
   expect_drawn(tab, "#model", Order(3, :ring).model_land)
   expect_drawn(tab, "#water", land_after(arc(45.0)))
 }
+
+// The checksums in order.tests come from native code, and the page runs JavaScript.
+test "a link draws the island that its number stands for" {
+  set_time_limit(120s)
+  tab = open_game("/?chart=999999&shape=compass_rose")
+  expect tab.is_visible("Chart 999999") and tab.attribute("Compass rose", "aria-pressed") == "true"
+  expect_drawn(tab, "#model", Order(999_999, :ring).model_land)
+}
