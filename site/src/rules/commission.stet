@@ -30,6 +30,12 @@ const land_per_bay_cell = 4
 // A lone bay has to be a quarter the size of the land to count, and several share that between
 // them.
 pub fn Commission.deep_bays(self, found: Survey) -> List<Region> {
+  claim if @bays is some(count) {
+    result == found.bays.filter(bay => 4 * count * bay.size >= found.area)
+  } else {
+    result == []
+  }
+
   ordered = @bays else return []
   found.bays.filter(bay => bay.size * ordered * land_per_bay_cell >= found.area)
 }
@@ -45,6 +51,8 @@ pub fn Commission.terms(self) -> List<Term> {
 }
 
 pub fn Commission.is_met(self, term: Term, found: Survey, is_copy: Bool) -> Bool {
+  claim result != @is_broken(term, found, is_copy)
+
   match term {
     :islands => found.islands.size == @islands
     :lagoons => found.lagoons.size == @lagoons
@@ -57,7 +65,32 @@ pub fn Commission.is_met(self, term: Term, found: Survey, is_copy: Bool) -> Bool
   }
 }
 
+// The terms as README.md gives them, each of which binds every commission. This has figures of its
+// own and doesn't ask `terms`, so that a slip in the code above can't change both.
+pub spec fn Commission.is_broken(self, term: Term, found: Survey, is_copy: Bool) -> Bool {
+  match term {
+    :islands => found.islands.size != @islands
+    :lagoons => found.lagoons.size != @lagoons
+    :bays =>
+      @bays is some(count) and found.bays.count(bay => 4 * count * bay.size >= found.area) != count
+    :fair_shares => any large in found.islands {
+      any small in found.islands { large.size > 3 * small.size }
+    }
+    :wide_lagoons => any lagoon in found.lagoons { 12 * lagoon.size < found.area }
+    :no_copy => is_copy
+  }
+}
+
 pub fn Commission.unmet_terms(self, found: Survey, is_copy: Bool) -> List<Term> {
+  claim every term in result { @is_broken(term, found, is_copy) }
+
+  // A broken term goes unlisted only while the islands or lagoons are wrong anyway.
+  claim every term: Term {
+    if @is_broken(term, found, is_copy) {
+      result.has(term) or result.has(:islands) or result.has(:lagoons)
+    }
+  }
+
   claim every term: Term {
     result.has(term) == (@terms().has(term) and not @is_met(term, found, is_copy))
   }

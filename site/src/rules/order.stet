@@ -2,8 +2,9 @@
 import random
 import ./commission { Commission, Term }
 import ./grid { Mask, area }
-import ./likeness { is_copy }
+import ./likeness { is_copy, likeness }
 import ./model { least_area, ragged_island }
+import ./regions { Region }
 import ./score { Score }
 import ./seabed { Seabed }
 import ./survey { Survey, islands_of, lagoons_of, survey }
@@ -49,7 +50,14 @@ fn suits_no_commission(land: Mask) -> Bool {
 // What the surveyor makes of the shape.
 pub data Inspection { found: Survey, unmet: List<Term> }
 
+spec fn Order.is_broken(self, term: Term, land: Mask) -> Bool {
+  @commission.is_broken(term, survey(land), likeness(land, @model_land) > 0.82)
+}
+
 pub fn Order.inspect(self, land: Mask) -> Inspection {
+  claim result.found == survey(land)
+  claim every term in @commission.terms() { result.unmet.has(term) == @is_broken(term, land) }
+
   found = survey(land)
   Inspection { unmet: @commission.unmet_terms(found, is_copy(land, @model_land)), found }
 }
@@ -59,6 +67,8 @@ pub type Verdict = refused(Term) | scored(Score)
 
 pub fn Order.judge(self, land: Mask) -> Verdict {
   claim (result is :scored(_)) == @inspect(land).unmet.is_empty()
+  claim (result is :scored(_)) == every term: Term { not @is_broken(term, land) }
+  claim if result is :refused(term) { @is_broken(term, land) }
 
   // Size is never scored until the islands and lagoons are as ordered.
   claim if result is :scored(_) {
@@ -71,10 +81,26 @@ pub fn Order.judge(self, land: Mask) -> Verdict {
       and score.model_area == @model_land.count(is_dry => is_dry)
   }
 
-  // Handing the model back never earns a score.
+  // Handing the model back never earns a score, and nor does a near copy, whatever was ordered.
   claim if land == @model_land { result is :refused(_) }
+  claim if likeness(land, @model_land) > 0.82 { result is :refused(_) }
+
+  // Nobody makes up the number of islands with a speck.
+  claim if result is :scored(score) {
+    every island in islands_of(land) { 7 * island.size >= score.built_area }
+  }
 
   inspection = @inspect(land)
   if inspection.unmet.first() is some(term) { return :refused(term) }
+  proof fair_shares_are_large(inspection.found.islands)
   :scored(Score { model_area: area(@model_land), built_area: inspection.found.area })
+}
+
+proof fn fair_shares_are_large(islands: [Region]) {
+  require islands.size <= 3
+  require every large in islands {
+    every small in islands { large.size <= 3 * small.size }
+  }
+
+  claim every island in islands { 7 * island.size >= islands.sum(other => other.size) }
 }
