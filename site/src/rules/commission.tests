@@ -1,7 +1,7 @@
-import ./grid { Mask, cell_at }
+import ./grid { Mask, area, cell_at }
 import ./jet { Jet }
 import ./seabed { Seabed }
-import ./shapes { discs, example, shape }
+import ./shapes { discs, example, shape, sketch }
 import ./survey { survey }
 
 fn unmet(commission: Commission, land: Mask) -> List<Term> {
@@ -22,6 +22,46 @@ test "nor is one with a small notch in it" {
   expect unmet(:crescent, discs([(80, 60, 30)], holes: [(110, 60, 12)])) == [:bays]
 }
 
+// Each picture has 80 cells of land, so one more on its west coast makes its bays too shallow.
+fn expect_bays_at_limit(commission: Commission, picture: [Str]) {
+  var land = sketch(picture)
+  expect area(land) == 80 and unmet(commission, land) == []
+  land[cell_at(9, 10)] = true
+  expect unmet(commission, land) == [:bays] and commission.deep_bays(survey(land)) == []
+}
+
+test "a crescent's bay may be a quarter of the land, and no less" {
+  expect_bays_at_limit(:crescent, [
+    "#########################",
+    "#########################",
+    "#######..........########",
+    "#######..........########",
+  ])
+}
+
+test "a serpent's two may each be an eighth" {
+  expect_bays_at_limit(:serpent, [
+    "####.....################",
+    "####.....################",
+    "################.....####",
+    "################.....####",
+  ])
+}
+
+test "a compass rose's four may each be a sixteenth" {
+  expect_bays_at_limit(:compass_rose, [
+    "####.....#######.....####",
+    "#########################",
+    "#########################",
+    "####.....#######.....####",
+  ])
+}
+
+test "a shallow bay beside the deep one doesn't count, and a ring may have any bays" {
+  expect unmet(:crescent, sketch(["##.##", "#####", "#...#", "#...#"])) == []
+  expect unmet(:ring, sketch(["#####", "#...#", "#####", "#...#", "#...#"])) == []
+}
+
 test "two broad strokes that cross make a compass rose" {
   var bed = Seabed.open_water(1)
   jet = Jet { nozzle: :broad }
@@ -37,9 +77,28 @@ test "a pinhole doesn't make a ring" {
   expect unmet(:ring, discs([(80, 60, 30)], holes: [(80, 60, 3)])) == [:wide_lagoons]
 }
 
+// Each picture has 24 cells of land, and its smallest lagoon has two.
+fn expect_lagoon_at_limit(commission: Commission, picture: [Str]) {
+  var land = sketch(picture)
+  expect area(land) == 24 and unmet(commission, land) == []
+  land[cell_at(9, 10)] = true
+  expect unmet(commission, land) == [:wide_lagoons]
+}
+
+test "each lagoon may be a twelfth of all the land, and no less" {
+  expect_lagoon_at_limit(:ring, ["#########", "#..######", "########."])
+  expect_lagoon_at_limit(:spectacles, ["##########", "#....##..#", "##########"])
+  expect_lagoon_at_limit(:two_atolls, ["######.####", "#....#.#..#", "######.####"])
+}
+
 test "one twin may be three times the other, and no more" {
   expect unmet(:twins, shape((x, y) => y == 9 and x is 10..=19 | 30..=59)) == []
   expect unmet(:twins, shape((x, y) => y == 9 and x is 10..=19 | 30..=60)) == [:fair_shares]
+}
+
+test "of three islets, the largest may be three times the smallest, and no more" {
+  expect unmet(:three_islets, sketch(["##.####.######"])) == []
+  expect unmet(:three_islets, sketch(["##.####.#######"])) == [:fair_shares]
 }
 
 test "the commissions go round in order" {

@@ -20,6 +20,23 @@ test "the terms follow each stroke, and the sand stays when the commission chang
   expect tab.is_visible("Chart 3") and ground_at(tab, 46, 60) == :sand
 }
 
+test "each commission lists all of its terms" {
+  tab = open_game("/?chart=3")
+  for (title, terms) in [
+    ("Crescent", "1 island, No lagoon, 1 deep bay, Not a copy"),
+    ("Ring", "1 island, 1 lagoon, No puddles, Not a copy"),
+    ("Three islets", "3 islands, No lagoon, Fair shares, Not a copy"),
+    ("Serpent", "1 island, No lagoon, 2 deep bays, Not a copy"),
+    ("Spectacles", "1 island, 2 lagoons, No puddles, Not a copy"),
+    ("Twins", "2 islands, No lagoon, Fair shares, Not a copy"),
+    ("Two atolls", "2 islands, 2 lagoons, Fair shares, No puddles, Not a copy"),
+    ("Compass rose", "1 island, No lagoon, 4 deep bays, Not a copy"),
+  ] {
+    tab.click(title)
+    expect tab.texts(css(".terms li")).join(", ") == terms
+  }
+}
+
 test "a link that makes no sense starts an ordinary game" {
   tab = open_game("/?chart=-4&shape=teapot")
   expect tab.texts(css("h2")) == ["Crescent, with as much land as the model"]
