@@ -3,7 +3,7 @@
 import math
 import ./grid { Cell, Mask, area, cells_of, distance_to_edge, mask_where }
 import ./hull
-import ./regions { Region, neighbors, regions }
+import ./regions { Region, is_connected, neighbors, regions }
 
 // `coast` counts the cell sides at which land meets water, whether that's the sea or a lagoon.
 pub data Survey {
@@ -18,6 +18,7 @@ pub fn survey(land: Mask) -> Survey {
   claim result.area == land.count(is_dry => is_dry)
   claim result.islands == regions(land, :sides_and_corners)
   claim result.lagoons == lagoons_of(land)
+  claim result.bays == bays_of(land, lagoons_of(land))
 
   lagoons = lagoons_of(land)
   Survey {
@@ -53,12 +54,34 @@ fn water_of(land: Mask) -> Mask {
   mask_where(cell => not land[cell])
 }
 
+spec fn is_in_any(bodies: [Region], cell: Cell) -> Bool {
+  any body in bodies { body.has(cell) }
+}
+
 // A bay is the open water that a rope would cut off if it were pulled tight round all the land.
 fn bays_of(land: Mask, lagoons: [Region]) -> List<Region> {
+  claim every bay in result { is_connected(bay, :sides) }
+  claim every cell: Cell {
+    is_in_any(result, cell)
+      == (hull.enclosed_by(land)[cell] and not land[cell] and not is_in_any(lagoons, cell))
+  }
+
   roped = hull.enclosed_by(land)
   var sheltered: Mask = mask_where(cell => roped[cell] and not land[cell])
-  for lagoon in lagoons {
-    for cell in lagoon { sheltered[cell] = false }
+  for done, lagoon in lagoons {
+    invariant every other: Cell {
+      sheltered[other]
+        == (roped[other] and not land[other] and not is_in_any(lagoons[..done], other))
+    }
+
+    spec before = sheltered
+    for at, cell in lagoon {
+      invariant every other: Cell {
+        sheltered[other] == (before[other] and not lagoon[..at].has(other))
+      }
+
+      sheltered[cell] = false
+    }
   }
 
   regions(sheltered, :sides)

@@ -1,3 +1,4 @@
+import ./grid { cell_at }
 import ./shapes { crescent, discs, has_bit, ring, shape, sketch }
 
 fn counts(land: Mask) -> (Int, Int, Int) {
@@ -60,4 +61,42 @@ test "islands and lagoons agree with Euler's formula" (bits: [u8; 8]) {
   found = survey(shape((x, y) => has_bit(bits, x - 5, y - 5)))
   expect found.area == cells and found.coast == 2 * sides.size - 4 * cells
   expect found.islands.size - found.lagoons.size == corners.size - sides.size + cells
+}
+
+// A point is inside the rope unless there's some direction in which it lies beyond all the land.
+// In a picture that's eight cells square, these directions are all that a side of it can face.
+fn is_roped_in(x: Int, y: Int, dry: [(Int, Int)]) -> Bool {
+  for east in -7..=7 {
+    for south in -7..=7 {
+      if dry.all(((a, b)) => east * a + south * b < east * x + south * y) { return false }
+    }
+  }
+
+  true
+}
+
+fn expect_plain_bays(bits: [u8; 8]) {
+  points = List.filled_by(64, i => (i % 8, i / 8))
+  dry = points.filter(((x, y)) => has_bit(bits, x, y))
+  found = survey(shape((x, y) => has_bit(bits, x - 5, y - 5)))
+  sheltered = points
+    .filter(((x, y)) => not has_bit(bits, x, y) and is_roped_in(x, y, dry))
+    .map(((x, y)) => cell_at(x + 5, y + 5))
+    .filter(cell => not found.lagoons.any(lagoon => lagoon.has(cell)))
+  expect found.bays.flat_map(bay => bay).sorted() == sheltered
+}
+
+test "the bays are the open water that a slow search finds inside the rope" (bits: [u8; 8]) {
+  expect_plain_bays(bits)
+}
+
+test "that holds for land that's all on one line, too" {
+  expect_plain_bays([0, 0, 0b0010_0100, 0, 0, 0, 0, 0])
+  expect_plain_bays([0, 4, 0, 0, 4, 0, 0, 0])
+  expect_plain_bays([0, 2, 0, 0, 16, 0, 0, 0])
+  expect_plain_bays([0, 0, 8, 0, 0, 0, 0, 0])
+}
+
+test "two bays that meet at a corner, with land on both sides of it, are still two" {
+  expect counts(sketch(["####", "..#.", ".#..", "####"])) == (1, 0, 2)
 }
