@@ -6,6 +6,7 @@ import ./grid { Mask, Point, cell_under, cells_of, center_of, centroid }
 // Plain crescents, rings and the rest lie no more than about three quarters on a model.
 const most_likeness = 0.82
 const turns = 36
+const halvings = 2
 
 pub fn is_copy(land: Mask, model: Mask) -> Bool { likeness(land, model) > most_likeness }
 
@@ -18,18 +19,30 @@ pub fn likeness(land: Mask, model: Mask) -> F64 {
   (center, model_center) = (centroid(cells), centroid(model_cells))
   upright = cells.map(cell => (center_of(cell) - center) * scale)
   flipped = upright.map(offset => vec2(-offset.x, offset.y))
-
-  var best = 0
-  for turn in 0..turns {
-    angle = math.tau * F64(turn) / F64(turns)
-    heading = vec2(angle.cos(), angle.sin())
-    best = max(best, count_on(model, model_center, heading, upright))
-    best = max(best, count_on(model, model_center, heading, flipped))
-  }
-
+  best = max(most_on(model, model_center, upright), most_on(model, model_center, flipped))
   F64(best) / F64(cells.size)
 }
 
-fn count_on(model: Mask, center: Point, heading: Point, offsets: [Point]) -> Int {
+// Tries angles all the way round, and then closes in on the best, since a tracing of a thin model
+// loses a fifth of its likeness if it lies halfway between two of them.
+fn most_on(model: Mask, center: Point, offsets: [Point]) -> Int {
+  var step = math.tau / F64(turns)
+  var angles = List.filled_by(turns, turn => math.tau * F64(turn) / F64(turns))
+  var best = 0, best_angle = 0.0
+  for _ in 0..=halvings {
+    for angle in angles {
+      count = count_on(model, center, angle, offsets)
+      if count > best { (best, best_angle) = (count, angle) }
+    }
+
+    step /= 2.0
+    angles = [best_angle - step, best_angle + step]
+  }
+
+  best
+}
+
+fn count_on(model: Mask, center: Point, angle: F64, offsets: [Point]) -> Int {
+  heading = vec2(angle.cos(), angle.sin())
   offsets.count(offset => cell_under(center + offset.rotate(heading)) is some(cell) and model[cell])
 }

@@ -1,6 +1,6 @@
 import crc
 import ./grid { cells_of, column_of, mask_where }
-import ./shapes { discs, example, shape }
+import ./shapes { discs, example, shape, turned }
 import ./survey { coast_ratio }
 
 test "a model is one ragged island, which no honest shape is taken for a copy of" {
@@ -56,4 +56,14 @@ test "the model cut in two isn't a pair of twins" {
   middle = by_column[by_column.size / 2]
   halves = mask_where(cell => order.model_land[cell] and column_of(cell) != middle)
   expect order.inspect(halves).unmet.has(:no_copy)
+}
+
+// These models are so thin that a tracing slips off them if it's five degrees out.
+test "a tracing is a copy at whatever angle it's been turned" {
+  order = Order(each(292, 1976, 2985), :ring)
+  for degrees in [2.5, 5.0, 45.0, 93.75, 355.0] {
+    tracing = turned(order.model_land, degrees)
+    expect order.inspect(tracing).unmet.has(:no_copy)
+    expect likeness(tracing, order.model_land) > 0.9
+  }
 }

@@ -1,6 +1,8 @@
 // Shapes for the other tests to measure.
+import math
+import vectors { vec2 }
 import ./commission { Commission }
-import ./grid { Mask, column_of, mask_where, row_of }
+import ./grid { Mask, cell_under, center_of, column_of, mask_where, row_of }
 
 pub fn shape(is_dry: fn(Int, Int) -> Bool) -> Mask {
   mask_where(cell => is_dry(column_of(cell), row_of(cell)))
@@ -43,6 +45,15 @@ pub fn example(commission: Commission) -> Mask {
       is_in_disc(x, y, (80, 60, 48)) and min((x - 80).abs(), (y - 60).abs()) < 10
     })
   }
+}
+
+// The same land, turned about the middle of the chart.
+pub fn turned(land: Mask, degrees: F64) -> Mask {
+  (middle, angle) = (vec2(80.0, 60.0), math.tau * degrees / 360.0)
+  heading = vec2(angle.cos(), angle.sin())
+  mask_where(cell => {
+    cell_under(middle + (center_of(cell) - middle).rotate(heading)) is some(from) and land[from]
+  })
 }
 
 // Reads eight bytes as a picture, eight cells square.
