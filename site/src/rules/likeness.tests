@@ -20,3 +20,18 @@ test "other shapes aren't copies, and nor is open water" {
   expect not is_copy(ring(), model) and not is_copy(crescent(), model)
   expect not is_copy(shape((_, _) => false), model)
 }
+
+// A block of 1,000 cells, with as many at each end moved so far off that no turn brings them back.
+fn block_without(moved: Int) -> Mask {
+  shape((x, y) => {
+    at = 50 * (y - 50) + x - 50
+    50 <= x < 100
+      and (moved <= at < 1000 - moved or 0 <= at + 1500 < moved or 1000 - moved <= at - 1500 < 1000)
+  })
+}
+
+test "82% of the land may lie on the model, and no more" {
+  model = block_without(0)
+  expect likeness(block_without(90), model) == 0.82 and not is_copy(block_without(90), model)
+  expect likeness(block_without(89), model) == 0.822 and is_copy(block_without(89), model)
+}

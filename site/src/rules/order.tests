@@ -58,6 +58,11 @@ test "the model cut in two isn't a pair of twins" {
   expect order.inspect(halves).unmet.has(:no_copy)
 }
 
+test "every commission has the term against copies" {
+  order = Order(12, each(Commission.all))
+  expect order.inspect(order.model_land).unmet.has(:no_copy)
+}
+
 // These models are so thin that a tracing slips off them if it's five degrees out.
 test "a tracing is a copy at whatever angle it's been turned" {
   order = Order(each(292, 1976, 2985), :ring)
