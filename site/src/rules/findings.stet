@@ -31,8 +31,12 @@ pub data Effect { size: F64, margin: F64 }
 pub type Leaning = inflates | deflates | unclear
 
 pub fn Effect.leaning(self) -> Leaning {
-  if @size.abs() <= max(@margin, least_effect) { return :unclear }
-  if @size < 0.0 { :inflates } else { :deflates }
+  // A habit is named just when it's over 1% and outside its margin of error.
+  claim (result == :inflates) == (@size < -1.0 and @size < -@margin)
+  claim (result == :deflates) == (@size > 1.0 and @size > @margin)
+
+  bar = max(@margin, least_effect)
+  if @size < -bar { :inflates } else if @size > bar { :deflates } else { :unclear }
 }
 
 // The trials with lagoons or those without, and the mean point that their line goes through.
@@ -51,6 +55,14 @@ fn Group.of(take trials: List<Trial>) -> Group {
 pub data Findings { groups: List<Group>, coast: Effect? = none, lagoon: Effect? = none }
 
 pub fn findings(trials: [Trial]) -> Findings {
+  // Nobody is told of a habit on the strength of a few games, or of one lagoon.
+  claim if result.coast is not none { trials.size >= 5 }
+  claim if result.lagoon is not none {
+    trials.size >= 6
+      and trials.count(trial => trial.has_lagoon) >= 2
+      and trials.count(trial => not trial.has_lagoon) >= 2
+  }
+
   groups = groups_of(trials)
   offsets = groups.flat_map(group => {
     group.trials.map(

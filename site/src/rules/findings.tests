@@ -1,3 +1,5 @@
+import ./score { Score }
+
 fn find(solid: [(F64, F64)], hollow: [(F64, F64)]) -> Findings {
   findings(
     solid.map(((coast_ratio, surplus)) => Trial { coast_ratio, has_lagoon: false, surplus })
@@ -42,4 +44,48 @@ test "nothing is found from too few trials, or from trials that are all alike" {
   expect leanings(find(five, [])) == "inflates, unknown"
   expect leanings(find([(2.0, 30.0)], five)) == "inflates, unknown"
   expect leanings(find([(2.0, 1.0); 4], [(3.0, -9.0); 4])) == "unknown, unknown"
+}
+
+test "six trials measure a lagoon's effect, if two are of one kind, and five measure nothing" {
+  four = [(1.0, 0.0), (1.5, -5.0), (2.0, -10.0), (2.5, -15.0)]
+  two = [(2.0, 0.0), (3.0, -10.0)]
+  expect leanings(find(four, two)) == "inflates, deflates"
+  expect leanings(find(two, four)) == "inflates, inflates"
+  expect leanings(find(four[..3], two)) == "unknown, unknown"
+}
+
+// With no scatter, both a lagoon and each 1× of coast add this much to the surplus.
+fn steady_habits(size: F64) -> Findings {
+  find(
+    [(1.0, 0.0), (2.0, size), (3.0, 2.0 * size)],
+    [(1.0, size), (2.0, 2.0 * size), (3.0, 3.0 * size)],
+  )
+}
+
+test "a steady habit is named once it's over 1%" {
+  expect leanings(steady_habits(1.0)) == "unclear, unclear"
+  expect leanings(steady_habits(-1.0)) == "unclear, unclear"
+  expect leanings(steady_habits(1.01)) == "deflates, deflates"
+  expect leanings(steady_habits(-1.01)) == "inflates, inflates"
+}
+
+test "the margin is for 90% however long the logbook is, going by a printed table of t" {
+  for (degrees, printed) in [
+    (3, 2.353), (4, 2.132), (6, 1.943), (10, 1.812), (30, 1.697), (1000, 1.646),
+  ] {
+    expect students_t(degrees).is_near(printed, 0.01)
+  }
+}
+
+test "land with two lagoons is grouped with land that has one" {
+  score = Score { model_area: 2000, built_area: 1900 }
+  trials = [0, 1, 2].map(lagoons => Trial.of(Entry {
+    chart: 1,
+    commission: :ring,
+    score,
+    coast: 400,
+    lagoons,
+  }))
+
+  expect trials.map(trial => trial.has_lagoon) == [false, true, true]
 }
