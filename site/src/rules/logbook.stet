@@ -43,10 +43,26 @@ pub fn Logbook.strike_out(edit self, chart: ChartNumber) {
   claim not @has(chart)
   claim every entry in old @entries { entry.chart == chart or @entries.has(entry) }
 
+  // The others stay as they were and in their order, and nothing is added.
+  claim @entries == (old @entries).filter(entry => entry.chart != chart)
+
   _ = @entries.remove(@entries.find_where(entry => entry.chart == chart) else return)
 }
 
 pub fn Logbook.best_seal(self, commission: Commission) -> Seal? {
+  // The seal was earned on this commission, and no better one was.
+  claim if result is not none {
+    any entry in @entries {
+      entry.commission == commission and entry.score.seal() == result
+    }
+  }
+
+  claim every entry in @entries {
+    if entry.commission == commission and entry.score.seal() is some(earned) {
+      result is some(best) and best.within <= earned.within
+    }
+  }
+
   tries = @entries.filter(entry => entry.commission == commission)
   closest = try tries.min_by(entry => entry.score.per_mille().abs())
   closest.score.seal()

@@ -14,3 +14,19 @@ test "a commission's best seal comes from its closest first try" {
   expect book.best_seal(:ring) is none and book.best_seal(:twins) == Seal.gold
   expect json.try_decode<Logbook>(json.encode(book)) == book
 }
+
+test "striking out leaves the rest in order, and lets that chart be logged again" {
+  var book = Logbook()
+  for chart in [40, 10, 30, 20] { expect book.add(entry(chart, :ring, 900)) }
+  book.strike_out(10)
+  book.strike_out(99)
+  expect book.entries.map(kept => kept.chart) == [40, 30, 20]
+  expect book.add(entry(10, :twins, 1000))
+  expect book.entries.map(kept => kept.chart) == [40, 30, 20, 10]
+}
+
+test "a saved logbook that has a chart twice isn't read" {
+  (first, second) = (json.encode(entry(1, :ring, 900)), json.encode(entry(2, :ring, 900)))
+  expect json.try_decode<Logbook>(`{"entries":[` + "{first},{second}]}") is not none
+  expect json.try_decode<Logbook>(`{"entries":[` + "{first},{first}]}") is none
+}
