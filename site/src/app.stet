@@ -6,9 +6,17 @@ import widgets/tooltips
 import ./commands
 import ./dredger
 import ./helm
+import ./journal
+import ./rules/order { Order }
 import ./views/harbor { Harbor }
 import ./views/help { Help }
 import ./views/logbook_page { LogbookPage }
+
+// Whatever the player does, only a score that the board gave is logged, and an entry is struck out
+// only after a yes. Nothing else writes to the browser's storage.
+claim before journal.record(entry) { Order.judge returned :scored(entry.score) }
+claim before journal.strike_out(_) { dialog.confirm returned true }
+claim never uses Storage.set except [journal.record, journal.strike_out]
 
 table Screen | title: Str {
   harbor     | "Harbor"

@@ -6,7 +6,8 @@ import ./rules/jet { Nozzle, Pump }
 
 pub type Action = pump(Pump) | nozzle(Nozzle) | undo | redo | cancel | finish
 
-pub const all: List<Command<Action>> = [
+// This isn't a constant, since the proofs in app.stet can't tell that a constant's keys are valid.
+pub live all: List<Command<Action>> = [
   Command { id: Action.pump(:spray), label: "Spray", keys: "s" },
   Command { id: Action.pump(:dredge), label: "Dredge", keys: "d" },
   Command { id: Action.nozzle(:fine), label: "Fine nozzle", keys: "1" },

@@ -4,6 +4,7 @@ import ./dredger
 import ./journal
 import ./rules/commission { Commission, Term }
 import ./rules/contours { coast_sketch }
+import ./rules/grid { area }
 import ./rules/logbook { Entry }
 import ./rules/order { ChartNumber, Order, chart_count }
 import ./rules/pour { Pour }
@@ -26,6 +27,13 @@ pub live objection: Term? = if @has_been_refused { @inspection.unmet.first() } e
 pub var progress = 0.0
 pub live is_pouring = @score is not none and @progress < 1.0
 pub live pour: Pour? = @score.map(_ => Pour(@order.model_land, dredger.settled.land()))
+
+// A score is always that of the two charts on the screen, and the land stays as it was judged.
+tested claim dredger.is_docked == (@score is not none)
+
+tested claim if @score is some(earned) {
+  earned.built_area == area(dredger.bed.land()) and earned.model_area == area(@order.model.land())
+}
 
 fn any_chart() -> ChartNumber { 1 + Random.below(chart_count) }
 fn linked_chart() -> ChartNumber? { ChartNumber.of(try router.query("chart")?.to_int()) }

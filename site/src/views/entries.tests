@@ -1,5 +1,7 @@
+import json
 import test_tabs { BrowserTab, css }
 import ../playing { arc, finish, ground_at, open_game, sweep }
+import ../rules/logbook { Logbook }
 
 with test_tabs
 
@@ -23,6 +25,19 @@ test "a first try is logged and outlasts a reload, and a second is only practice
   expect tab.texts(css("tbody tr")) == ["Ring 1 2,318 2,228 3.3× 1 −3.9% Silver seal"]
   sketch = tab.attribute(css(".shape path"), "d") else panic("there's no sketch")
   expect sketch.bytes.count(letter => letter == 'M') == 2
+}
+
+test "an entry has the chart and the commission that were finished, and that land's lagoons" {
+  tab = open_game("/?chart=3&shape=ring")
+  sweep(tab, arc(35.0, from_hour: 4))
+  tab.click("Finish")
+  tab.click("Crescent")
+  finish(tab)
+  book = json.decode<Logbook>(tab.stored(:local, "logbook") else panic("nothing was saved"))
+  expect book.entries is [entry]
+    and entry.chart == 3
+    and entry.commission == :crescent
+    and entry.lagoons == 0
 }
 
 test "two tabs write in one logbook, and an entry can be struck out" {

@@ -1,5 +1,5 @@
 import test_tabs { css }
-import ../playing { arc, finish, ground_at, land_after, open_game, sweep }
+import ../playing { arc, begin_sweep, finish, ground_at, land_after, open_game, point, sweep }
 import ../rules/grid { area }
 import ../rules/order { Order }
 
@@ -54,6 +54,17 @@ test "finished land can't be changed, and the next commission starts afresh" {
   expect tab.texts(css("h2")) == ["Three islets, with as much land as the model"]
   expect not tab.is_visible("Chart 3") and tab.address() == "/"
   expect ground_at(tab, 80, 25) == :water and tab.is_disabled("Undo")
+}
+
+test "finishing in the middle of a stroke counts its sand, and the rest of the drag adds none" {
+  tab = open_game("/?chart=3&shape=ring")
+  begin_sweep(tab, arc(45.0))
+  tab.press("ctrl+enter")
+  point(tab, 80, 60)
+  tab.pointer_up()
+  tab.click("Skip to the count")
+  expect tab.texts(css(".reckoning div"))[1] == "Your land 2,228 cells"
+  expect ground_at(tab, 80, 40) == :water
 }
 
 test "a dare links to the same chart and commission" {
