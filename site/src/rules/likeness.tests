@@ -1,4 +1,4 @@
-import ./shapes { crescent, ring, shape }
+import ./shapes { crescent, discs, ring, shape }
 
 // A letter F, which has no symmetry.
 fn is_in_letter(x: Int, y: Int) -> Bool {
@@ -34,4 +34,13 @@ test "82% of the land may lie on the model, and no more" {
   model = block_without(0)
   expect likeness(block_without(90), model) == 0.82 and not is_copy(block_without(90), model)
   expect likeness(block_without(89), model) == 0.822 and is_copy(block_without(89), model)
+}
+
+// Otherwise "Not a copy" would turn on and off as the land neared the size that's wanted.
+test "likeness doesn't follow the size of the land or of the model" {
+  model_percent = each(60, 80, 100, 125)
+  radius = each(20, 30, 40, 50)
+  model = shape((x, y) => is_in_letter(100 * x / model_percent, 100 * y / model_percent))
+  land = discs([(80, 60, radius)], holes: [(80 + radius / 2, 60, radius * 4 / 5)])
+  expect likeness(land, model).is_near(likeness(crescent(), shape(is_in_letter)), 0.02)
 }

@@ -68,7 +68,9 @@ pub type Verdict = refused(Term) | scored(Score)
 pub fn Order.judge(self, land: Mask) -> Verdict {
   claim (result is :scored(_)) == @inspect(land).unmet.is_empty()
   claim (result is :scored(_)) == every term: Term { not @is_broken(term, land) }
-  claim if result is :refused(term) { @is_broken(term, land) }
+  claim if result is :refused(term) {
+    @is_broken(term, land) and @inspect(land).unmet.first() == term
+  }
 
   // Size is never scored until the islands and lagoons are as ordered.
   claim if result is :scored(_) {
@@ -103,4 +105,16 @@ proof fn fair_shares_are_large(islands: [Region]) {
   }
 
   claim every island in islands { 7 * island.size >= islands.sum(other => other.size) }
+}
+
+// There's no gauge. Until there's a score, the model makes no difference to anything that the
+// board says, beyond whether the land is a copy of it.
+pub proof fn hides_the_model(order: Order, other: Order, land: Mask) {
+  require order.commission == other.commission
+  require is_copy(land, order.model_land) == is_copy(land, other.model_land)
+
+  claim order.inspect(land) == other.inspect(land)
+  claim if order.judge(land) returns verdict and other.judge(land) returns other_verdict {
+    verdict is :scored(_) or verdict == other_verdict
+  }
 }

@@ -20,6 +20,35 @@ test "the wrong shape is refused with no hint of its size, and can be mended" {
   expect tab.screen().contains("cells") and tab.screen().contains("%")
 }
 
+// All that the page says, but for the chart's number, while a ring is made and is refused as other
+// shapes.
+fn screens_before_scoring(chart: Int, radius: F64) -> List<Text> {
+  tab = open_game("/?chart={chart}&shape=ring")
+  var screens = List<Text>()
+  begin_sweep(tab, arc(radius))
+  screens.push(tab.screen())
+  tab.pointer_up()
+  screens.push(tab.screen())
+  for title in ["Crescent", "Spectacles", "Two atolls"] {
+    tab.click(title)
+    tab.click("Finish")
+    expect tab.count(css(".refusal")) == 1
+    screens.push(tab.screen())
+  }
+
+  tab.close()
+  screens.map(screen => screen.replace("Chart {chart}", "").replace("chart={chart}", ""))
+}
+
+// The larger ring is far too much land for chart 10, wins gold on chart 2, and is half of chart 12.
+test "until the score, the page reads the same whatever the size of the model or the land" {
+  set_time_limit(180s)
+  just_right = screens_before_scoring(2, 45.0)
+  expect screens_before_scoring(10, 45.0) == just_right
+  expect screens_before_scoring(12, 45.0) == just_right
+  expect screens_before_scoring(2, 25.0) == just_right
+}
+
 test "a ring that's too large has a surplus, which leaves out its lagoon" {
   tab = open_game("/?chart=10&shape=ring")
   sweep(tab, arc(45.0))
