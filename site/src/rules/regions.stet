@@ -89,6 +89,8 @@ fn flood(edit left: Mask, start: Cell, joining: Joining) -> Region {
   while visited < region.size {
     invariant is_taken(region, old left, left) and region.has(start)
     invariant is_connected(region, joining)
+
+    // Nothing that's left touches a visited cell, so the region is whole once all are visited.
     invariant every i in 0..visited { is_cut_off(region[i], left, joining) }
 
     from = region[visited]
