@@ -20,6 +20,8 @@ It's written in Stet, whose pages are experimental, and it has been tried only i
 
 - Area is the exact count of dry cells. Shallows and enclosed water are never land.
 - Both charts are 160 by 120 cells, and are always drawn at the same size.
+- A chart's number always gives the same island, since links and logbooks rely on it. Most charts pass over an island that's too small or would suit a commission, so changing a term can break this, as changing the generator can.
+- There's no gauge. Until the score, nothing that the board says tells of the size that's wanted.
 - Shape is checked before size. A refusal shows no area, costs nothing and isn't logged.
 - Dry cells that meet at a corner are one island, and water can't pass between them. A lagoon is any water that's cut off from the chart's edge, which is always sea. Even one cell counts as an island or a lagoon.
 - No island may be over three times another, and each lagoon has to be at least a twelfth the size of the land. A bay is deep if it's a quarter the size of the land, divided by the number of bays ordered.
@@ -30,23 +32,46 @@ It's written in Stet, whose pages are experimental, and it has been tried only i
 
 ## What's proved
 
-The rules are in site/src/rules. These hold for every call that returns.
+The rules are in site/src/rules. These hold for every call that returns. No proof says that a call ends or doesn't panic, or what a view draws.
+
+**Measuring**
 
 - A score's two areas are the counts of dry cells in the model and in the land that was judged.
 - Islands and bodies of water are found exactly: each is connected and can't be extended, and no cell is missed or counted twice. Every lagoon is such a body with no dry cell and none on the edge, and their number is that of the bodies that don't reach the edge.
-- Land is scored only if it has the ordered numbers of islands and lagoons. It's always scored if the inspection finds no term unmet.
-- The model itself, handed back unchanged, is always refused.
+- The bays are just the water that's inside a rope round the land and isn't a lagoon, and each is in one piece. Where the rope lies is only tested, and so is that a bay isn't split in two.
 - The chart's edge is always water, and open water has no dry cell.
-- The pour lists each dry cell of either chart once. The cells left over number exactly the shortage, and those unfilled the surplus.
+
+**Judging**
+
+- Under every commission, land is scored exactly when it has the ordered islands, lagoons and deep bays, has fair shares and no puddle, and isn't a copy, all at the figures given above. A refusal names a term that the land does break. What each commission orders is only tested, and so is measuring how much land lies on the model.
+- No island that's scored is under a seventh of the land.
+- Two models give the same checklist and the same refusal for the same land and commission, unless it's a copy of just one of them. That being a copy doesn't depend on size is only tested, and rounding to cells can tip land that's close to 82%.
 - The percentage is the miss rounded away from zero to a tenth, and the seals follow their limits exactly.
-- The logbook never has a chart twice. Adding an entry, or striking one out, loses no other.
+- The pour lists each dry cell of either chart once. The cells left over number exactly the shortage, and those unfilled the surplus.
+- Changing an order's commission keeps its number and its model.
+
+**The logbook**
+
+- It never has a chart twice. A new chart's entry goes at the end, and a second try changes nothing. Striking one out leaves just the others, unchanged and in order.
+- A commission's best seal is the best that its entries earned.
+- A habit is named exactly when it's over 1% and outside its margin. Nothing is measured from under five games, and a lagoon's effect takes six, with two of each kind. Working out the effect and its margin is only tested.
+- Whatever the player does, only a score that the board has just given is logged, an entry is struck out only after a yes, and no other handler or task writes to the browser's storage. These claims are in site/src/app.stet, and trust Stet's experimental model of a page. The rest of an entry is only tested, and so is which one is struck out.
+
+## What's checked as it runs
+
+- The model itself, handed back unchanged, is always refused. That's proved, but only because each model is checked as it's made, and thrown away if it suits a commission.
+- A saved logbook is checked as it's read. One that's damaged, or has a chart twice, is treated as empty.
 
 ## What's only tested
 
-- The terms on bays, fair shares, puddles and near copies.
+- That a number keeps its island. Checksums pin every cell of 106 charts, and two charts are compared with what the page draws. If one fails, undo the change: new checksums would break old links.
+- That there's no gauge on the screen. The page's words are compared for land that's too large, just right and too small, and each refusal's at four sizes. The canvases and styles aren't compared.
+- Likeness: at its limit, for tracings that are moved, flipped, turned or scaled, and at several sizes. It tries every 10° and closes in on the best, so it can fall a little short of the best fit.
+- The rope round the land, against a slow search.
 - The jet, the length of a coast, and that making a model comes to an end with one ragged island.
-- The logbook's findings, against a regression that was solved separately.
-- All that the page does and draws. Its tests read back the figures, the table, the plot and the charts' pixels. They check that the two charts share a scale, and try interrupted strokes, a second finger, two tabs and full storage.
+- The logbook's effects and margins, against a regression that was solved separately and a printed table.
+- That a score is that of the two charts in play, and its land is final. The page tests check this after every event.
+- All else that the page does and draws. Its tests read back the terms, the figures, the table, the plot and the charts' pixels. They check that the two charts share a scale, and try interrupted strokes, a second finger, two tabs and full storage.
 
 ## The code
 
