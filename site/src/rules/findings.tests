@@ -1,4 +1,5 @@
-import ./score { Score }
+import ./commission { Commission }
+import ./score { Area, Score }
 
 fn find(solid: [(F64, F64)], hollow: [(F64, F64)]) -> Findings {
   findings(
@@ -88,4 +89,19 @@ test "land with two lagoons is grouped with land that has one" {
   }))
 
   expect trials.map(trial => trial.has_lagoon) == [false, true, true]
+}
+
+fn game(commission: Commission, model_area: Area, built_area: Area, coast: Size) -> Trial {
+  score = Score { model_area, built_area }
+  Trial.of(Entry { chart: 1, commission, score, coast, lagoons: commission.lagoons })
+}
+
+// Each shape is sprayed along one outline, and left 15% too thin as often as 15% too thick.
+test "a player who misses alike on every shape has no habit" {
+  outlines = [(Commission.twins, 380), (:crescent, 420), (:ring, 460), (:spectacles, 540)]
+  trials = outlines.flat_map(((commission, coast)) => {
+    [2550, 3450, 2550, 3450].map(built_area => game(commission, 3000, built_area, coast))
+  })
+
+  expect leanings(findings(trials)) == "unclear, unclear"
 }
