@@ -1,3 +1,5 @@
+import math
+import random
 import ./commission { Commission }
 import ./score { Area, Score }
 
@@ -104,4 +106,45 @@ test "a player who misses alike on every shape has no habit" {
   })
 
   expect leanings(findings(trials)) == "unclear, unclear"
+}
+
+// The first two are the player's true habits. A coast's length goes as the land's area to the power
+// of `growth`: 0 if they thicken an outline, 0.5 if they draw it larger, and 1 if they lengthen it.
+data Player { per_coast: F64, per_lagoon: F64, growth: F64 }
+
+// Each commission's coast, as the jet usually leaves it.
+const usual_ratios = [2.0, 2.4, 1.9, 2.5, 2.8, 1.6, 3.2, 2.1]
+
+fn Player.play(self, commission: Commission, edit rng: random.Rng) -> Trial {
+  planned = usual_ratios[Int(commission)] * (0.85 + 0.3 * rng.float())
+  slip = 24.0 * (rng.float() + rng.float() + rng.float() - 1.5)
+  for_lagoon = if commission.lagoons > 0 { @per_lagoon } else { 0.0 }
+
+  // The coast sways where they stop, and where they stop changes the coast, until the two agree.
+  var share = 1.0, ratio = planned
+  for _ in 0..8 {
+    share = 1.0 + (slip + for_lagoon + @per_coast * (ratio - 2.5)) / 100.0
+    ratio = planned * share.pow(@growth - 0.5)
+  }
+
+  coast = 8.0 * ratio * (3000.0 * share / math.pi).sqrt()
+  game(commission, 3000, (3000.0 * share).to_int_clamped(), coast.round().to_int_clamped())
+}
+
+fn is_within_margin(effect: Effect?, truth: F64) -> Bool {
+  effect is some(found) and found.size.is_near(truth, found.margin)
+}
+
+test "nine logbooks in ten have the true habits within their margins, however the player builds" {
+  set_time_limit(120s)
+  (per_coast, per_lagoon) = each((0.0, 0.0), (-8.0, 0.0), (5.0, -10.0))
+  player = Player { per_coast, per_lagoon, growth: each(0.0, 0.5, 1.0) }
+  games = each(16, 64)
+  var rng = random.new(1)
+  logbooks = List.filled_by(200, _ => {
+    findings(List.filled_by(games, i => player.play(Commission.all[i % 8], edit rng)))
+  })
+
+  expect 165 <= logbooks.count(found => is_within_margin(found.coast, per_coast)) <= 195
+  expect 165 <= logbooks.count(found => is_within_margin(found.lagoon, per_lagoon)) <= 195
 }
