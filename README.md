@@ -28,7 +28,7 @@ It's written in Stet, whose pages are experimental, and it has been tried only i
 - Land is a copy if over 82% of it lies on the model, once it's been centered, scaled to the same area, and turned or flipped.
 - A miss of up to 2% earns a gold seal, 6% silver and 12% bronze. A miss is shown rounded away from zero.
 - Only the first try at a chart is logged, unless it's struck out. The logbook stays in the browser, and unfinished land doesn't outlast a reload.
-- The logbook fits coast and lagoons together, so that neither is blamed for the other. It names a habit only if that's over 1% and outside its 90% margin of error, so now and then it will name one that's chance.
+- The logbook fits coast and lagoons together, so that neither is blamed for the other. It compares commissions, each by the coast that you usually give it, since land that's left too thin has a longer coast for that reason alone. So it takes several shapes. It names a habit only if that's over 1% and outside its 90% margin of error, so about one long logbook in ten names a given habit by chance. Until each shape has been played a few times, it can be nearly one in five.
 
 ## What's proved
 
@@ -69,7 +69,7 @@ The rules are in site/src/rules. These hold for every call that returns. No proo
 - Likeness: at its limit, for tracings that are moved, flipped, turned or scaled, and at several sizes. It tries every 10° and closes in on the best, so it can fall a little short of the best fit.
 - The rope round the land, against a slow search.
 - The jet, the length of a coast, and that making a model comes to an end with one ragged island.
-- The logbook's effects and margins, against a regression that was solved separately and a printed table.
+- The logbook's effects and margins, against a regression that was solved separately, a printed table, and simulated players whose habits are known.
 - That a score is that of the two charts in play, and its land is final. The page tests check this after every event.
 - All else that the page does and draws. Its tests read back the terms, the figures, the table, the plot and the charts' pixels. They check that the two charts share a scale, and try interrupted strokes, a second finger, two tabs and full storage.
 

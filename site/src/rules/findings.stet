@@ -6,6 +6,10 @@
 // A ring has both a lagoon and a long coast, and plain averages would blame each for the other. So
 // this fits two parallel lines by least squares, one to the islands with lagoons and one to the
 // rest. Their slope is the coast's doing, and the gap between them is the lagoon's.
+//
+// A miss changes the coast too: land that's left too thin has more coast for its area. So the fit
+// goes by the coast that the player usually gives each commission, and not by each game's own.
+import ./commission { Commission }
 import ./logbook { Entry }
 import ./survey { coast_ratio }
 
@@ -16,10 +20,11 @@ const least_coast_spread = 0.02
 const least_effect = 1.0
 
 // `surplus` is in percent of the model.
-pub data Trial { coast_ratio: F64, has_lagoon: Bool, surplus: F64 }
+pub data Trial { commission: Commission, coast_ratio: F64, has_lagoon: Bool, surplus: F64 }
 
 pub fn Trial.of(entry: Entry) -> Trial {
   Trial {
+    commission: entry.commission,
     coast_ratio: coast_ratio(entry.coast, entry.score.built_area),
     has_lagoon: entry.lagoons > 0,
     surplus: 100.0 * F64(entry.score.surplus()) / F64(entry.score.model_area),
@@ -51,6 +56,22 @@ fn Group.of(take trials: List<Trial>) -> Group {
   }
 }
 
+// How far a trial lies from its group's mean point. `usual_coast` is the mean of `coast` over the
+// trials of the same commission.
+data Offset { coast: F64, usual_coast: F64, surplus: F64 }
+
+fn Group.offsets(self) -> List<Offset> {
+  Commission.all.flat_map(commission => {
+    alike = @trials.filter(trial => trial.commission == commission)
+    total = alike.sum(trial => trial.coast_ratio)
+    alike.map(trial => Offset {
+      coast: trial.coast_ratio - @coast_ratio,
+      usual_coast: total / F64(alike.size) - @coast_ratio,
+      surplus: trial.surplus - @surplus,
+    })
+  })
+}
+
 // An effect is none until there are trials enough, and varied enough, to measure it.
 pub data Findings { groups: List<Group>, coast: Effect? = none, lagoon: Effect? = none }
 
@@ -64,18 +85,13 @@ pub fn findings(trials: [Trial]) -> Findings {
   }
 
   groups = groups_of(trials)
-  offsets = groups.flat_map(group => {
-    group.trials.map(
-      trial => (trial.coast_ratio - group.coast_ratio, trial.surplus - group.surplus)
-    )
-  })
-
-  spread = offsets.sum(((x, _)) => x * x)
+  offsets = groups.flat_map(group => group.offsets())
+  spread = offsets.sum(offset => offset.usual_coast.powi(2))
   spare = trials.size - groups.size - 1
   if spare < fewest_spare_trials or spread < least_coast_spread { return Findings { groups } }
 
-  slope = offsets.sum(((x, y)) => x * y) / spread
-  variance = offsets.sum(((x, y)) => (y - slope * x).powi(2)) / F64(spare)
+  slope = offsets.sum(offset => offset.usual_coast * offset.surplus) / spread
+  variance = offsets.sum(offset => (offset.surplus - slope * offset.coast).powi(2)) / F64(spare)
   noise = students_t(spare) * variance.sqrt()
   coast = Effect { size: slope, margin: noise / spread.sqrt() }
   Findings { lagoon: lagoon_effect(groups, coast, noise), coast, groups }

@@ -3,11 +3,15 @@ import random
 import ./commission { Commission }
 import ./score { Area, Score }
 
+// Each trial is of a different commission.
 fn find(solid: [(F64, F64)], hollow: [(F64, F64)]) -> Findings {
-  findings(
-    solid.map(((coast_ratio, surplus)) => Trial { coast_ratio, has_lagoon: false, surplus })
-      + hollow.map(((coast_ratio, surplus)) => Trial { coast_ratio, has_lagoon: true, surplus })
-  )
+  var trials = List<Trial>()
+  for i, (coast_ratio, surplus) in solid + hollow {
+    has_lagoon = i >= solid.size
+    trials.push(Trial { commission: Commission.all[i], coast_ratio, has_lagoon, surplus })
+  }
+
+  findings(trials)
 }
 
 fn leanings(found: Findings) -> Text {
@@ -15,7 +19,7 @@ fn leanings(found: Findings) -> Text {
 }
 
 // These figures come from solving the normal equations in exact fractions, with t from a table.
-test "the effects and margins are those of an ordinary regression" {
+test "with no commission played twice, the effects and margins are an ordinary regression's" {
   found = find([(1.0, 4.0), (1.5, -3.0), (2.5, -9.0)], [(2.0, -20.0), (2.5, -19.0), (3.5, -30.0)])
   expect found.coast is some(coast)
     and coast.size.is_near(-7.786, 0.001)
@@ -108,6 +112,14 @@ test "a player who misses alike on every shape has no habit" {
   expect leanings(findings(trials)) == "unclear, unclear"
 }
 
+test "one shape with a lagoon and one without can't tell a coast's effect from a lagoon's" {
+  trials = [2400, 2700, 3000, 3300, 3600].flat_map(built_area => {
+    [game(:crescent, 3000, built_area, 420), game(:ring, 3000, built_area, 560)]
+  })
+
+  expect leanings(findings(trials)) == "unknown, unknown"
+}
+
 // The first two are the player's true habits. A coast's length goes as the land's area to the power
 // of `growth`: 0 if they thicken an outline, 0.5 if they draw it larger, and 1 if they lengthen it.
 data Player { per_coast: F64, per_lagoon: F64, growth: F64 }
@@ -139,12 +151,14 @@ test "nine logbooks in ten have the true habits within their margins, however th
   set_time_limit(120s)
   (per_coast, per_lagoon) = each((0.0, 0.0), (-8.0, 0.0), (5.0, -10.0))
   player = Player { per_coast, per_lagoon, growth: each(0.0, 0.5, 1.0) }
-  games = each(16, 64)
+
+  // In a short logbook each game still sways its commission's usual coast, so it's four in five.
+  (games, fewest) = each((16, 155), (64, 165))
   var rng = random.new(1)
   logbooks = List.filled_by(200, _ => {
     findings(List.filled_by(games, i => player.play(Commission.all[i % 8], edit rng)))
   })
 
-  expect 165 <= logbooks.count(found => is_within_margin(found.coast, per_coast)) <= 195
-  expect 165 <= logbooks.count(found => is_within_margin(found.lagoon, per_lagoon)) <= 195
+  expect fewest <= logbooks.count(found => is_within_margin(found.coast, per_coast)) <= 195
+  expect fewest <= logbooks.count(found => is_within_margin(found.lagoon, per_lagoon)) <= 195
 }

@@ -7,13 +7,13 @@ pub view Habits(found: Findings) {
       subject="long coasts"
       effect={found.coast}
       occasion="For each 1× of extra coast"
-      needs="This takes six or so commissions, with coasts of different lengths."
+      needs="This takes six or so commissions of several shapes, with coasts of different lengths."
     />
     <Habit
       subject="lagoons"
       effect={found.lagoon}
       occasion="With a lagoon, and allowing for its coast"
-      needs="This takes six or so commissions, with at least two that have a lagoon and two that don't."
+      needs="This takes six or so commissions of several shapes, with at least two that have a lagoon and two that don't."
     />
   </div>
 }

@@ -1,6 +1,7 @@
 import json
 import test_tabs { BrowserTab, css }
 import ../playing { open_game }
+import ../rules/commission { Commission }
 import ../rules/logbook { Entry, Logbook }
 import ../rules/score { Score }
 
@@ -11,7 +12,7 @@ fn open_logbook(trials: [(Int, Int, Int)]) -> BrowserTab {
   var book = Logbook()
   for i, (model_area, coast, lagoons) in trials {
     score = Score { model_area, built_area: 2827 }
-    _ = book.add(Entry { chart: i + 1, commission: :ring, score, coast, lagoons })
+    _ = book.add(Entry { chart: i + 1, commission: Commission.all[i], score, coast, lagoons })
   }
 
   tab = open_game()
