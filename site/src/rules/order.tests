@@ -1,6 +1,6 @@
 import crc
 import ./grid { cells_of, column_of, mask_where }
-import ./shapes { discs, example, shape, turned }
+import ./shapes { discs, example, shape, turned, with_spit }
 import ./survey { coast_ratio }
 
 test "a model is one ragged island, which no honest shape is taken for a copy of" {
@@ -71,4 +71,9 @@ test "a tracing is a copy at whatever angle it's been turned" {
     expect order.inspect(tracing).unmet.has(:no_copy)
     expect likeness(tracing, order.model_land) > 0.9
   }
+}
+
+test "the whole model with a thin spit added is a copy" {
+  order = Order(61, :compass_rose)
+  expect order.judge(with_spit(order.model_land, 225.0, 100.0)) == :refused(:no_copy)
 }

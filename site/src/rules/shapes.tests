@@ -2,7 +2,7 @@
 import math
 import vectors { vec2 }
 import ./commission { Commission }
-import ./grid { Mask, cell_under, center_of, column_of, mask_where, row_of }
+import ./grid { Mask, cell_under, cells_of, center_of, centroid, column_of, distance_to_edge, mask_where, row_of }
 
 pub fn shape(is_dry: fn(Int, Int) -> Bool) -> Mask {
   mask_where(cell => is_dry(column_of(cell), row_of(cell)))
@@ -53,6 +53,16 @@ pub fn turned(land: Mask, degrees: F64) -> Mask {
   heading = vec2(angle.cos(), angle.sin())
   mask_where(cell => {
     cell_under(middle + (center_of(cell) - middle).rotate(heading)) is some(from) and land[from]
+  })
+}
+
+// The same land, and a spit four cells wide that runs out from its middle for at most `length`.
+pub fn with_spit(land: Mask, degrees: F64, length: F64) -> Mask {
+  (middle, angle) = (centroid(cells_of(land)), math.tau * degrees / 360.0)
+  heading = vec2(angle.cos(), -angle.sin())
+  mask_where(cell => {
+    along = (center_of(cell) - middle).rotate(heading)
+    land[cell] or (0.0 < along.x < length and along.y.abs() < 2.0 and distance_to_edge(cell) > 2)
   })
 }
 
