@@ -1,4 +1,5 @@
 import crc
+import random
 import ./grid { cells_of, column_of, mask_where }
 import ./shapes { discs, example, shape, turned, with_spit }
 import ./survey { coast_ratio }
@@ -76,4 +77,16 @@ test "a tracing is a copy at whatever angle it's been turned" {
 test "the whole model with a thin spit added is a copy" {
   order = Order(61, :compass_rose)
   expect order.judge(with_spit(order.model_land, 225.0, 100.0)) == :refused(:no_copy)
+}
+
+test "no tracing earns a seal by growing a spit, whichever way it points and however it's turned" {
+  set_time_limit(120s)
+  var rng = random.new(each(1..=60))
+  model = Order(1 + rng.below(chart_count), :ring).model_land
+  direction = 360.0 * rng.float()
+
+  // The longest spit that would still leave a bronze seal.
+  var length = 80.0
+  while 100 * area(with_spit(model, direction, length)) > 112 * area(model) { length -= 4.0 }
+  expect is_copy(turned(with_spit(model, direction, length), 360.0 * rng.float()), model)
 }
