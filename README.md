@@ -25,7 +25,7 @@ It's written in Stet, whose pages are experimental, and it has been tried only i
 - Shape is checked before size. A refusal shows no area, costs nothing and isn't logged.
 - Dry cells that meet at a corner are one island, and water can't pass between them. A lagoon is any water that's cut off from the chart's edge, which is always sea. Even one cell counts as an island or a lagoon.
 - No island may be over three times another, and each lagoon has to be at least a twelfth the size of the land. A bay is deep if it's a quarter the size of the land, divided by the number of bays ordered.
-- Land is a copy if over 82% of it lies on the model, once it's been centered, scaled to the same area, and turned or flipped.
+- Land is a copy if over 82% of it lies on the model, once it's been scaled to the same area, and moved, turned or flipped as one piece.
 - A miss of up to 2% earns a gold seal, 6% silver and 12% bronze. A miss is shown rounded away from zero.
 - Only the first try at a chart is logged, unless it's struck out. The logbook stays in the browser, and unfinished land doesn't outlast a reload.
 - The logbook fits coast and lagoons together, so that neither is blamed for the other. It compares commissions, each by the coast that you usually give it, since land that's left too thin has a longer coast for that reason alone. So it takes several shapes. It names a habit only if that's over 1% and outside its 90% margin of error, so about one long logbook in ten names a given habit by chance. Until each shape has been played a few times, it can be nearly one in five.
@@ -66,7 +66,7 @@ The rules are in site/src/rules. These hold for every call that returns. No proo
 
 - That a number keeps its island. Checksums pin every cell of 106 charts, and two charts are compared with what the page draws. If one fails, undo the change: new checksums would break old links.
 - That there's no gauge on the screen. The page's words are compared for land that's too large, just right and too small, and each refusal's at four sizes. The canvases and styles aren't compared.
-- Likeness: at its limit, for tracings that are moved, flipped, turned or scaled, and at several sizes. It tries every 10° and closes in on the best, so it can fall a little short of the best fit.
+- Likeness: at its limit, for tracings that are moved, flipped, turned, scaled or given a spit, and at several sizes. It tries every 10°, and then slides and turns the best for as long as that helps, so it can fall a little short of the best fit.
 - The rope round the land, against a slow search.
 - The jet, the length of a coast, and that making a model comes to an end with one ragged island.
 - The logbook's effects and margins, against a regression that was solved separately, a printed table, and simulated players whose habits are known.

@@ -3,15 +3,23 @@ import math
 import vectors { vec2 }
 import ./grid { Mask, Point, cell_under, cells_of, center_of, centroid }
 
-// Plain crescents, rings and the rest lie no more than about three quarters on a model.
+// Plain crescents, rings and the rest lie no more than about four fifths on a model.
 const most_likeness = 0.82
 const turns = 36
-const halvings = 2
+
+// A nudge slides the land east or south by a stride of so many cells, or turns it by about as far.
+const strides = [4.0, 2.0, 1.0]
+const turn_per_cell = 0.03
+
+const nudges = [
+  (1.0, 0.0, 0.0), (0.0, 1.0, 0.0), (0.0, 0.0, 1.0),
+  (-1.0, 0.0, 0.0), (0.0, -1.0, 0.0), (0.0, 0.0, -1.0),
+]
 
 pub fn is_copy(land: Mask, model: Mask) -> Bool { likeness(land, model) > most_likeness }
 
-// The largest share of `land` that lies on the model, once it's been centered on it, and turned or
-// flipped any way. It's first scaled to the model's area, so the answer says nothing about size.
+// The largest share of `land` that lies on the model, once it's been moved, turned or flipped any
+// way. It's first scaled to the model's area, so the answer says nothing about size.
 pub fn likeness(land: Mask, model: Mask) -> F64 {
   (cells, model_cells) = (cells_of(land), cells_of(model))
   if cells.is_empty() or model_cells.is_empty() { return 0.0 }
@@ -23,26 +31,40 @@ pub fn likeness(land: Mask, model: Mask) -> F64 {
   F64(best) / F64(cells.size)
 }
 
-// Tries angles all the way round, and then closes in on the best, since a tracing of a thin model
-// loses a fifth of its likeness if it lies halfway between two of them.
-fn most_on(model: Mask, center: Point, offsets: [Point]) -> Int {
-  var step = math.tau / F64(turns)
-  var angles = List.filled_by(turns, turn => math.tau * F64(turn) / F64(turns))
-  var best = 0, best_angle = 0.0
-  for _ in 0..=halvings {
-    for angle in angles {
-      count = count_on(model, center, angle, offsets)
-      if count > best { (best, best_angle) = (count, angle) }
-    }
+// Where the land's middle is put, how far it's turned, and how many of its cells are on the model.
+data Fit { center: Point, angle: F64, count: Int }
 
-    step /= 2.0
-    angles = [best_angle - step, best_angle + step]
-  }
+fn Fit.of(model: Mask, offsets: [Point], center: Point, angle: F64) -> Fit {
+  heading = vec2(angle.cos(), angle.sin())
+  count = offsets.count(offset => {
+    cell_under(center + offset.rotate(heading)) is some(cell) and model[cell]
+  })
 
-  best
+  Fit { center, angle, count }
 }
 
-fn count_on(model: Mask, center: Point, angle: F64, offsets: [Point]) -> Int {
-  heading = vec2(angle.cos(), angle.sin())
-  offsets.count(offset => cell_under(center + offset.rotate(heading)) is some(cell) and model[cell])
+// Tries angles all the way round, and then nudges the best for as long as that helps. A tracing may
+// lie between two of them, and a spit that's been added to it pulls its middle off the model's.
+fn most_on(model: Mask, center: Point, offsets: [Point]) -> Int {
+  var best = best_of(List.filled_by(turns, turn => {
+    Fit.of(model, offsets, center, math.tau * F64(turn) / F64(turns))
+  }))
+
+  for stride in strides {
+    loop {
+      next = best_of(nudges.map(((east, south, turn)) => {
+        angle = best.angle + stride * turn * turn_per_cell
+        Fit.of(model, offsets, best.center + vec2(east, south) * stride, angle)
+      }))
+
+      if next.count <= best.count { break }
+      best = next
+    }
+  }
+
+  best.count
+}
+
+fn best_of(fits: [Fit]) -> Fit {
+  fits.max_by(fit => fit.count) else panic("nothing was tried")
 }
