@@ -1,6 +1,6 @@
-import test_tabs { css, wait }
-import ../playing { arc, finish, ground_at, land_after, open_game, sweep }
-import ../rules/grid { column_of, row_of }
+import test_tabs { BrowserTab, css, wait }
+import ../playing { arc, finish, ground_at, land_after, open_game, pixel_of, sweep }
+import ../rules/grid { Cell, column_of, row_of }
 import ../rules/order { Order }
 import ../rules/pour { Pour }
 
@@ -20,6 +20,23 @@ test "the model flows into the ring and not its lagoon, and the surplus is marke
   expect ground_at(tab, 80, 104) == :green and ground_at(tab, 124, 60) == :coral
   expect ground_at(tab, 80, 60) == :water and ground_at(tab, 80, 60, chart: "#model") == :water
   expect tab.count(css("#stream")) == 0 and tab.is_focused("Next commission")
+}
+
+fn has_grain_over(tab: BrowserTab, chart: Str, cell: Cell) -> Bool {
+  (glass, below) = (tab.bounding_box(css("#stream")), tab.bounding_box(css(chart)))
+  (across, down) = pixel_of(tab, column_of(cell), row_of(cell))
+  tab.color_at(css("#stream"), below.x - glass.x + across, below.y - glass.y + down).a > 0
+}
+
+test "a grain comes down on the cell that it fills" {
+  tab = open_game("/?chart=3&shape=ring")
+  sweep(tab, arc(45.0))
+  pour = Pour(Order(3, :ring).model_land, land_after(arc(45.0)))
+  tab.click("Finish")
+
+  // The pour's four seconds begin at the next frame.
+  wait(2100ms)
+  expect has_grain_over(tab, "#water", pour.targets[pour.arrived(0.5)])
 }
 
 test "a shortage stays behind on the model's chart" {
