@@ -28,15 +28,22 @@ fn has_grain_over(tab: BrowserTab, chart: Str, cell: Cell) -> Bool {
   tab.color_at(css("#stream"), below.x - glass.x + across, below.y - glass.y + down).a > 0
 }
 
-test "a grain comes down on the cell that it fills" {
+test "grains leave the cells that drain and come down on those that fill, in any window" {
+  set_time_limit(180s)
   tab = open_game("/?chart=3&shape=ring")
   sweep(tab, arc(45.0))
   pour = Pour(Order(3, :ring).model_land, land_after(arc(45.0)))
   tab.click("Finish")
 
   // The pour's four seconds begin at the next frame.
-  wait(2100ms)
-  expect has_grain_over(tab, "#water", pour.targets[pour.arrived(0.5)])
+  wait(1300ms)
+  for i, (width, height, density) in [(390, 844, 3.0), (1280, 800, 1.0), (844, 390, 2.0)] {
+    tab.resize(width, height, pixel_ratio: density)
+    wait(400ms)
+    progress = F64(4 + i) / 10.0
+    expect has_grain_over(tab, "#model", pour.sources[pour.departed(progress) - 1])
+    expect has_grain_over(tab, "#water", pour.targets[pour.arrived(progress)])
+  }
 }
 
 test "a shortage stays behind on the model's chart" {
