@@ -71,7 +71,7 @@ The rules are in site/src/rules. These hold for every call that returns. No proo
 - The jet, the length of a coast, and that making a model comes to an end with one ragged island.
 - The logbook's effects and margins, against a regression that was solved separately, a printed table, and simulated players whose habits are known.
 - That a score is that of the two charts in play, and its land is final. The page tests check this after every event.
-- All else that the page does and draws. Its tests read back the terms, the figures, the table, the plot and the charts' pixels. They check that the two charts share a scale, and try interrupted strokes, a second finger, two tabs and full storage.
+- All else that the page does and draws. Its tests read back the terms, the figures, the table, the plot, the charts' pixels and both ends of the pour. They check that the two charts share a scale, and try interrupted strokes, a second finger, two tabs and full storage.
 
 ## The code
 

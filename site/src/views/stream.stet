@@ -12,6 +12,7 @@ pub view Stream() {
     await next_draw()
     pour = game.pour else return
     canvas = document.element("canvas#stream")
+    glass = canvas.get_bounding_client_rect()
     model = document.element("canvas#model").get_bounding_client_rect()
     water = document.element("canvas#water").get_bounding_client_rect()
     cell_size = model.width / F64(columns)
@@ -21,7 +22,11 @@ pub view Stream() {
     canvas.width = F64(canvas.client_width) * density
     canvas.height = F64(canvas.client_height) * density
     pen = canvas.get_context("2d") else return
-    pen.scale(cell_size * density, cell_size * density)
+
+    // The pen measures in cells, from the corner of the model's chart.
+    pen.scale(density, density)
+    pen.translate(model.x - glass.x, model.y - glass.y)
+    pen.scale(cell_size, cell_size)
     offset = vec2(water.x - model.x, water.y - model.y) / cell_size
     pouring.paint_stream(pen, pour, game.progress, offset)
   }

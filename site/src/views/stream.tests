@@ -35,8 +35,8 @@ test "grains leave the cells that drain and come down on those that fill, in any
   pour = Pour(Order(3, :ring).model_land, land_after(arc(45.0)))
   tab.click("Finish")
 
-  // The pour's four seconds begin at the next frame.
-  wait(1300ms)
+  // The pour takes four seconds.
+  wait(1200ms)
   for i, (width, height, density) in [(390, 844, 3.0), (1280, 800, 1.0), (844, 390, 2.0)] {
     tab.resize(width, height, pixel_ratio: density)
     wait(400ms)
