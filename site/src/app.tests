@@ -1,5 +1,5 @@
 import test_tabs { css, wait }
-import ./playing { begin_sweep, ground_at, open_game, pixel_of, point, sweep }
+import ./playing { arc, begin_sweep, finish, ground_at, open_game, pixel_of, point, sweep }
 
 with test_tabs
 
@@ -80,6 +80,25 @@ test "a second finger neither moves the jet nor shuts it, and an interrupted tou
   wait(3s)
   expect ground_at(tab, 80, 30) == :sand and ground_at(tab, 137, 30) == :water
   expect ground_at(tab, 80, 90) == :water and ground_at(tab, 30, 60) == :water
+}
+
+test "the browser asks before unfinished land is left, and at no other time" {
+  set_time_limit(180s)
+  tab = open_game("/?chart=3&shape=ring")
+  tab.reload()
+  sweep(tab, arc(30.0))
+  finish(tab)
+  tab.reload()
+  expect tab.browser_messages() == []
+
+  sweep(tab, [(30, 30), (130, 30)])
+  tab.reload()
+  expect tab.browser_messages() == ["Leave site?"]
+
+  sweep(tab, [(30, 30), (130, 30)])
+  tab.click("Logbook")
+  tab.reload()
+  expect tab.browser_messages() == ["Leave site?", "Leave site?"]
 }
 
 test "the shortcuts rest while the help is open" {
