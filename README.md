@@ -27,7 +27,7 @@ It's written in Stet, whose pages are experimental, and it has been tried only i
 - No island may be over three times another, and each lagoon has to be at least a twelfth the size of the land. A bay is deep if it's a quarter the size of the land, divided by the number of bays ordered.
 - Land is a copy if over 82% of it lies on the model, once it's been scaled to the same area, and moved, turned or flipped as one piece.
 - A miss of up to 2% earns a gold seal, 6% silver and 12% bronze. A miss is shown rounded away from zero.
-- Only the first try at a chart is logged, unless it's struck out. The logbook stays in the browser, and unfinished land doesn't outlast a reload.
+- Only the first try at a chart is logged, unless it's struck out. The logbook stays in the browser. Unfinished land isn't saved, so the browser asks before the page is left or reloaded.
 - The logbook fits coast and lagoons together, so that neither is blamed for the other. It compares commissions, each by the coast that you usually give it, since land that's left too thin has a longer coast for that reason alone. So it takes several shapes. It names a habit only if that's over 1% and outside its 90% margin of error, so about one long logbook in ten names a given habit by chance. Until each shape has been played a few times, it can be nearly one in five.
 
 ## What's proved

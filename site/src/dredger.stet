@@ -1,4 +1,5 @@
 // The player's water, and the strokes of the jet that change it.
+import router
 import extra/undo
 import ./rules/grid { Cell }
 import ./rules/jet { Jet, Nozzle, Pump }
@@ -111,4 +112,10 @@ task shut_when_left {
     await Window.wait_for(["blur", "visibilitychange"])
     shut_jet()
   }
+}
+
+task guard_unfinished_land {
+  run while @has_sand and not @is_docked
+
+  await router.ask_before_leaving("Leave your land unfinished?")
 }
