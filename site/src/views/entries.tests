@@ -73,3 +73,25 @@ test "a score is still given when the logbook is damaged and nothing can be save
   play_ring(tab, 45.0)
   expect tab.is_visible("3.9% short") and tab.count(css(".practice")) == 0
 }
+
+// The second entry's commission is one that a later version of the page might have added.
+const partly_readable = `{"entries":[`
+  + `{"chart":1,"commission":"twins","score":{"model_area":2000,"built_area":1900},"coast":400,"lagoons":0},`
+  + `{"chart":2,"commission":"trident","score":{"model_area":2000,"built_area":1800},"coast":400,"lagoons":0}`
+  + `]}`
+
+test "an entry that can't be read doesn't take the others with it, and the player is told" {
+  set_time_limit(120s)
+  tab = open_game("/?chart=3&shape=ring")
+  tab.store(:local, "logbook", partly_readable)
+  tab.click("Logbook")
+  expect tab.texts(css("tbody td:nth-child(7)")) == ["−5.0%"] and tab.count(css(".damaged")) == 1
+
+  tab.click("Harbor")
+  play_ring(tab, 45.0)
+  tab.reload()
+  tab.click("Logbook")
+  expect tab.texts(css("tbody td:nth-child(7)")) == ["−3.9%", "−5.0%"]
+  expect tab.count(css(".damaged")) == 0
+  expect tab.stored(:local, "logbook.replaced") == partly_readable
+}
