@@ -1,4 +1,5 @@
 import json
+import random
 import test_tabs { BrowserTab, css }
 import ../playing { open_game }
 import ../rules/commission { Commission }
@@ -61,4 +62,43 @@ test "two commissions are too few to judge by, and the logbook fits a phone" {
   tab.resize(360, 700)
   expect tab.texts(css(".answer")) == ["It's too soon to say.", "It's too soon to say."]
   expect tab.count(css(".fit")) == 0 and not tab.overflows_horizontally(css("html"))
+}
+
+// Each replaces some of an entry's saved text.
+const damages: List<(Text, Text)> = [
+  (`"ring"`, `"trident"`),
+  (`"built_area":500`, `"built_area":0`),
+  (`"coast":`, `"coast":-`),
+  (`"score"`, `"marks"`),
+  (`"lagoons":1`, `"lagoons":null`),
+]
+
+test "whichever entries are damaged, the logbook has the first sound one for each chart" {
+  set_time_limit(120s)
+  tab = open_logbook([])
+  var rng = random.new(1)
+  for _ in 0..30 {
+    var texts = List<Text>(), model_by_chart = Map<Int, Text>()
+    for model_area in 100..100 + rng.below(6) {
+      (chart, score) = (1 + rng.below(6), Score { model_area, built_area: 500 })
+      text = json.encode(Entry { chart, commission: :ring, score, coast: 200, lagoons: 1 })
+      if rng.below(3) == 0 {
+        (sound, damaged) = damages[rng.below(damages.size)]
+        texts.push(text.replace(sound, damaged))
+      } else {
+        texts.push(text)
+        if not model_by_chart.has(chart) { model_by_chart[chart] = "{model_area}" }
+      }
+    }
+
+    tab.store(:local, "logbook", `{"entries":[` + texts.join(",") + "]}")
+    expect tab.texts(css("tbody td:nth-child(3)")) == model_by_chart.values().reversed()
+    expect tab.is_visible(css(".damaged")) == (model_by_chart.size < texts.size)
+  }
+}
+
+test "a logbook that can't be read at all is called damaged" {
+  tab = open_logbook([])
+  tab.store(:local, "logbook", "waterlogged")
+  expect tab.is_visible(css(".damaged"))
 }
