@@ -60,7 +60,7 @@ The rules are in site/src/rules. These hold for every call that returns. No proo
 ## What's checked as it runs
 
 - The model itself, handed back unchanged, is always refused. That's proved, but only because each model is checked as it's made, and thrown away if it suits a commission.
-- A saved logbook is checked as it's read. One that's damaged, or has a chart twice, is treated as empty.
+- A saved logbook is checked as it's read. An entry that's damaged or repeats a chart is left out, and so is everything if the text isn't a list of entries. The logbook says so until the next save, which sets the old text aside in the browser's storage.
 
 ## What's only tested
 

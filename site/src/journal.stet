@@ -1,10 +1,14 @@
 // The player's logbook, as it's kept in this browser.
 import storage
-import ./rules/logbook { Entry, Logbook }
+import ./rules/logbook { Entry, Logbook, salvage }
 import ./rules/order { ChartNumber }
 
-live saved = storage.slot("logbook", Logbook())
+live saved = storage.slot("logbook", Logbook(), from_text: salvage)
 pub live book = @saved.value
+
+// This reads the same text as a whole, to tell whether `book` had to leave any of it out.
+live whole = storage.slot("logbook", Logbook())
+pub live is_damaged = @whole.is_unreadable
 
 // Returns false if the chart had been logged before.
 pub fn record(entry: Entry) -> Bool { @saved.change(it => it.add(entry)) }

@@ -27,6 +27,19 @@ pub Logbook is Json
 
 pub fn Logbook.new() -> Logbook { Logbook { entries: [] } }
 
+data Unread is Json { entries: List<json.RawJson> }
+
+// Reads a saved logbook an entry at a time, so that a damaged one doesn't cost the rest.
+pub fn salvage(text: Str) -> Logbook? {
+  saved = try json.try_decode<Unread>(text)
+  var book = Logbook()
+  for unread in saved.entries {
+    _ = book.add(json.try_decode<Entry>(unread.text()) else continue)
+  }
+
+  book
+}
+
 pub fn Logbook.has(self, chart: ChartNumber) -> Bool { @entries.any(entry => entry.chart == chart) }
 
 // Returns false if the chart is there already.

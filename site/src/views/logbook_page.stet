@@ -10,6 +10,11 @@ pub view LogbookPage() {
   live found = findings(@trials)
 
   <div class="logbook">
+    if journal.is_damaged {
+      <p class="alert warning damaged">
+        "Your saved logbook is damaged. What can't be read has been left out."
+      </p>
+    }
     if @trials.is_empty() {
       <p class="empty">
         "Nothing is logged yet. Finish a commission, and it will be entered here."
