@@ -2,7 +2,9 @@
 import math
 import vectors { vec2 }
 import ./commission { Commission }
-import ./grid { Mask, cell_under, cells_of, center_of, centroid, column_of, distance_to_edge, mask_where, row_of }
+import ./grid {
+  Mask, cell_under, cells_of, center_of, centroid, column_of, distance_to_edge, mask_where, row_of,
+}
 
 pub fn shape(is_dry: fn(Int, Int) -> Bool) -> Mask {
   mask_where(cell => is_dry(column_of(cell), row_of(cell)))
