@@ -28,6 +28,18 @@ pub fn Score.per_mille(self) -> Int {
   if @surplus() < 0 { -miss } else { miss }
 }
 
+// In tenths of a percent, whichever way each score missed.
+pub fn mean_miss(scores: [Score]) -> Int {
+  require not scores.is_empty()
+
+  // It's no better than the best miss that's shown, and no worse than the worst.
+  claim any score in scores { score.per_mille().abs() <= result }
+  claim any score in scores { score.per_mille().abs() >= result }
+
+  total = scores.sum(score => 1000.0 * F64(score.surplus().abs()) / F64(score.model_area))
+  (total / F64(scores.size)).round().to_int_clamped()
+}
+
 pub fn Score.seal(self) -> Seal? {
   spec miss = 100 * (@built_area - @model_area).abs()
   claim (result == Seal.gold) == (miss <= 2 * @model_area)

@@ -1,6 +1,8 @@
 // The logbook's screen.
 import ../journal
 import ../rules/findings { Trial, findings }
+import ../rules/score { Score, mean_miss }
+import ../words
 import ./entries { Entries }
 import ./habits { Habits }
 import ./plot { Plot }
@@ -20,7 +22,7 @@ pub view LogbookPage() {
         "Nothing is logged yet. Finish a commission, and it will be entered here."
       </p>
     } else {
-      <Summary trials={@trials}/>
+      <Summary scores={journal.book.entries.map(entry => entry.score)}/>
     }
     <div class="findings">
       <Habits found={@found}/>
@@ -30,15 +32,14 @@ pub view LogbookPage() {
   </div>
 }
 
-view Summary(trials: List<Trial>) {
-  live mean_miss = trials.sum(trial => trial.surplus.abs()) / F64(trials.size)
-  live short = trials.count(trial => trial.surplus < 0.0)
-  live over = trials.count(trial => trial.surplus > 0.0)
+view Summary(scores: List<Score>) {
+  live short = scores.count(earned => earned.surplus() < 0)
+  live over = scores.count(earned => earned.surplus() > 0)
 
   <hgroup>
-    <h2>"You miss by {@mean_miss.to_fixed(1)}% on average"</h2>
+    <h2>"You miss by {words.percent(mean_miss(scores))} on average"</h2>
     <p>
-      "Of {trials.size.with_noun("commission", "commissions")}, {@short} fell short and {@over} ran over."
+      "Of {scores.size.with_noun("commission", "commissions")}, {@short} fell short and {@over} ran over."
     </p>
   </hgroup>
 }
