@@ -54,6 +54,7 @@ The rules are in site/src/rules. These hold for every call that returns. No proo
 
 - It never has a chart twice. A new chart's entry goes at the end, and a second try changes nothing. Striking one out leaves just the others, unchanged and in order.
 - A commission's best seal is the best that its entries earned.
+- The average miss lies between the best and the worst that are shown. That it's their mean is only tested.
 - A habit is named exactly when it's over 1% and outside its margin. Nothing is measured from under five games, and a lagoon's effect takes six, with two of each kind. Working out the effect and its margin is only tested.
 - Whatever the player does, only a score that the board has just given is logged, an entry is struck out only after a yes, and no other handler or task writes to the browser's storage. These claims are in site/src/app.stet, and trust Stet's experimental model of a page. The rest of an entry is only tested, and so is which one is struck out.
 

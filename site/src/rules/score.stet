@@ -36,8 +36,7 @@ pub fn mean_miss(scores: [Score]) -> Int {
   claim any score in scores { score.per_mille().abs() <= result }
   claim any score in scores { score.per_mille().abs() >= result }
 
-  total = scores.sum(score => 1000.0 * F64(score.surplus().abs()) / F64(score.model_area))
-  (total / F64(scores.size)).round().to_int_clamped()
+  scores.sum(score => score.per_mille().abs()).ceil_div(scores.size)
 }
 
 pub fn Score.seal(self) -> Seal? {

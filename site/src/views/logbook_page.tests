@@ -31,7 +31,7 @@ const habitual: List<(Int, Int, Int)> = [
 test "the logbook tells a habit with coasts from an opposite one with lagoons" {
   tab = open_logbook(habitual)
   expect tab.texts(css("hgroup > *"))
-    == ["You miss by 10.8% on average", "Of 6 commissions, 1 fell short and 4 ran over."]
+    == ["You miss by 10.9% on average", "Of 6 commissions, 1 fell short and 4 ran over."]
   expect tab.texts(css(".habit > *")) == [
     "Do long coasts inflate your estimates?",
     "Yes. They make land look larger, so you stop sooner.",
