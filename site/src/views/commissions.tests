@@ -1,5 +1,8 @@
-import test_tabs { css }
-import ../playing { arc, ground_at, open_game, sweep }
+import test_tabs { BrowserTab, css }
+import ../playing { arc, ground_at, land_after, open_game, sweep }
+import ../rules/commission { Commission }
+import ../rules/grid { Point, cell_under, centroid }
+import ../rules/survey { survey }
 
 with test_tabs
 
@@ -49,4 +52,19 @@ test "a stray speck counts as an island, and is circled" {
   sweep(tab, [(130, 30), (132, 30)])
   expect tab.has_text(css(".unmet"), "1 island (you have 2)")
   expect ground_at(tab, 131, 24) == :coral and ground_at(tab, 131, 36) == :coral
+}
+
+fn has_anchor_at(tab: BrowserTab, point: Point) -> Bool {
+  pixel = point * (tab.bounding_box(css("#water")).width / 160.0)
+  tab.color_at(css("#water"), pixel.x, pixel.y).b == 255
+}
+
+test "a bay with a pier down its middle has its anchor in the water" {
+  tab = open_game("/?chart=3&shape=crescent")
+  path = arc(40.0, from_hour: 4, to_hour: 9) + [(90, 60)] + arc(40.0, from_hour: 9, to_hour: 14)
+  sweep(tab, path)
+  land = land_after(path)
+  [bay] = Commission.crescent.deep_bays(survey(land)) else panic("that isn't one bay")
+  expect cell_under(centroid(bay)) is some(on_pier) and land[on_pier]
+  expect not has_anchor_at(tab, centroid(bay))
 }
