@@ -1,9 +1,9 @@
 // What the surveyor writes on the player's chart.
 import browser
 import math
-import ../rules/grid { centroid, columns, rows }
+import ../rules/grid { center_of, centroid, columns, rows }
 import ../rules/regions { Region }
-import ../rules/survey { Survey }
+import ../rules/survey { Survey, mooring }
 
 pub const coral = "#ff7a5c"
 
@@ -27,7 +27,7 @@ pub fn anchor_bays(pen: CanvasRenderingContext2D, bays: [Region]) {
   anchor = "m0 -1.6 a0.7 0.7 0 1 1 0.01 0 v4.2 m-1.2 -3.2 h2.4 m-3.5 1.6 a2.45 2.45 0 0 0 4.6 0"
   pen.stroke_style = "white"
   pen.line_width = 0.4
-  for middle in bays.map(bay => centroid(bay)) {
+  for middle in bays.map(bay => center_of(mooring(bay))) {
     pen.stroke(Path2D("M{middle.x} {middle.y} {anchor}"))
   }
 }

@@ -1,7 +1,7 @@
 // Measures the land on a chart. Dry cells that meet at a corner are one island, and water can't
 // pass between them, so a wall that looks closed is closed.
 import math
-import ./grid { Cell, Mask, area, cells_of, distance_to_edge, mask_where }
+import ./grid { Cell, Mask, area, cell_under, cells_of, centroid, distance_to_edge, mask_where }
 import ./hull
 import ./regions { Region, is_connected, neighbors, regions }
 
@@ -85,6 +85,14 @@ fn bays_of(land: Mask, lagoons: [Region]) -> List<Region> {
   }
 
   regions(sheltered, :sides)
+}
+
+// Where a bay's anchor goes.
+pub fn mooring(bay: [Cell]) -> Cell {
+  require not bay.is_empty()
+  claim bay.has(result)
+
+  cell_under(centroid(bay)) else panic("a bay is on the chart")
 }
 
 // How many times longer a coast is than that of a round island of the same area. Unlike the plain
