@@ -39,6 +39,7 @@ The rules are in site/src/rules. These hold for every call that returns. No proo
 - A score's two areas are the counts of dry cells in the model and in the land that was judged.
 - Islands and bodies of water are found exactly: each is connected and can't be extended, and no cell is missed or counted twice. Every lagoon is such a body with no dry cell and none on the edge, and their number is that of the bodies that don't reach the edge.
 - The bays are just the water that's inside a rope round the land and isn't a lagoon, and each is in one piece. Where the rope lies is only tested, and so is that a bay isn't split in two.
+- A bay's anchor is given a cell of that bay.
 - The chart's edge is always water, and open water has no dry cell.
 
 **Judging**

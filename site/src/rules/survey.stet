@@ -1,7 +1,7 @@
 // Measures the land on a chart. Dry cells that meet at a corner are one island, and water can't
 // pass between them, so a wall that looks closed is closed.
 import math
-import ./grid { Cell, Mask, area, cell_under, cells_of, centroid, distance_to_edge, mask_where }
+import ./grid { Cell, Mask, area, cells_of, center_of, centroid, distance_to_edge, mask_where }
 import ./hull
 import ./regions { Region, is_connected, neighbors, regions }
 
@@ -87,12 +87,32 @@ fn bays_of(land: Mask, lagoons: [Region]) -> List<Region> {
   regions(sheltered, :sides)
 }
 
-// Where a bay's anchor goes.
+// Where a bay's anchor goes, which is as far from its shores and its mouth as can be.
 pub fn mooring(bay: [Cell]) -> Cell {
   require not bay.is_empty()
   claim bay.has(result)
 
-  cell_under(centroid(bay)) else panic("a bay is on the chart")
+  // The bay is peeled from the outside in, until its last rim is all that's left.
+  var water = Set.of(bay)
+  var rim = bay.filter(cell => neighbors(cell, :sides).count(next => water.has(next)) < 4)
+  for cell in rim { water.swap_remove(cell) }
+  while not water.is_empty() {
+    invariant rim.all(cell => bay.has(cell))
+    invariant every cell in water { bay.has(cell) }
+
+    var inner = List<Cell>()
+    for next in rim.flat_map(cell => neighbors(cell, :sides)) {
+      invariant inner.all(cell => bay.has(cell))
+      invariant every cell in water { bay.has(cell) }
+
+      if water.swap_remove(next) { inner.push(next) }
+    }
+
+    rim = inner
+  }
+
+  middle = centroid(bay)
+  rim.min_by(cell => (center_of(cell) - middle).length_squared()) else panic("a bay has a rim")
 }
 
 // How many times longer a coast is than that of a round island of the same area. Unlike the plain

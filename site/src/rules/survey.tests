@@ -100,3 +100,10 @@ test "that holds for land that's all on one line, too" {
 test "two bays that meet at a corner, with land on both sides of it, are still two" {
   expect counts(sketch(["####", "..#.", ".#..", "####"])) == (1, 0, 2)
 }
+
+test "an anchor goes in the middle of a bay's widest water" {
+  pool_and_creek =
+    sketch(["########################################", "#####", "#####", "#####", "#####"])
+  expect mooring(cells_of(pool_and_creek)) == cell_at(12, 12)
+  expect mooring(cells_of(sketch(["#######"]))) == cell_at(13, 10)
+}

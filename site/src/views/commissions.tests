@@ -1,8 +1,8 @@
 import test_tabs { BrowserTab, css }
 import ../playing { arc, ground_at, land_after, open_game, sweep }
 import ../rules/commission { Commission }
-import ../rules/grid { Point, cell_under, centroid }
-import ../rules/survey { survey }
+import ../rules/grid { Point, cell_under, center_of, centroid }
+import ../rules/survey { mooring, survey }
 
 with test_tabs
 
@@ -66,5 +66,5 @@ test "a bay with a pier down its middle has its anchor in the water" {
   land = land_after(path)
   [bay] = Commission.crescent.deep_bays(survey(land)) else panic("that isn't one bay")
   expect cell_under(centroid(bay)) is some(on_pier) and land[on_pier]
-  expect not has_anchor_at(tab, centroid(bay))
+  expect not has_anchor_at(tab, centroid(bay)) and has_anchor_at(tab, center_of(mooring(bay)))
 }
