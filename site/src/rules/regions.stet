@@ -87,6 +87,7 @@ fn flood(edit left: Mask, start: Cell, joining: Joining) -> Region {
   var visited = 0
   left[start] = false
   while visited < region.size {
+    // The region grows in one piece, by just the cells that `left` loses.
     invariant is_taken(region, old left, left) and region.has(start)
     invariant is_connected(region, joining)
 

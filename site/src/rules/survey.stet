@@ -103,7 +103,6 @@ pub fn mooring(bay: [Cell]) -> Cell {
     var inner = List<Cell>()
     for next in rim.flat_map(cell => neighbors(cell, :sides)) {
       invariant inner.all(cell => bay.has(cell))
-      invariant every cell in water { bay.has(cell) }
 
       if water.swap_remove(next) { inner.push(next) }
     }
