@@ -14,7 +14,9 @@ It's written in Stet, whose pages are experimental, and it has been tried only i
 ## Where the brief was open
 
 - **What does it mean to inflate an estimate?** You stop when your land looks equal to the model. So a feature inflates your estimates if it makes your own land look larger, which shows as a shortage. The logbook doesn't weigh the model's coast.
-- **What is a crescent?** One island, with no lagoon and one deep bay. Every shape is judged by such counts, so a V will pass too.
+- **What is a crescent?** One island, with no lagoon and one deep bay. Every shape is judged by such counts, so a V will pass too, and both of the two atolls' lagoons may be in one island.
+- **Is a tracing still a copy once it's been pulled apart?** Land is matched to the model as one piece, so the model's halves, ten cells apart, pass as twins on about half the charts. Matching each island by itself would refuse honest islets too, since a small one fits on any model.
+- **May a chart be logged again once it's struck out?** It may, though its area has been seen by then. To stop that, the logbook would have to remember the charts that were struck out.
 
 ## The rules
 
@@ -56,13 +58,13 @@ The rules are in site/src/rules. These hold for every call that returns. No proo
 - It never has a chart twice. A new chart's entry goes at the end, and a second try changes nothing. Striking one out leaves just the others, unchanged and in order.
 - A commission's best seal is the best that its entries earned.
 - The average miss lies between the best and the worst that are shown. That it's their mean is only tested.
-- A habit is named exactly when it's over 1% and outside its margin. Nothing is measured from under five games, and a lagoon's effect takes six, with two of each kind. Working out the effect and its margin is only tested.
+- A habit is named exactly when it's over 1% and outside its margin. Nothing is measured from under five games, and a lagoon's effect takes at least six, with two of each kind. That an effect is ever measured is only tested, and so is working out its size and margin.
 - Whatever the player does, only a score that the board has just given is logged, an entry is struck out only after a yes, and no other handler or task writes to the browser's storage. These claims are in site/src/app.stet, and trust Stet's experimental model of a page. The rest of an entry is only tested, and so is which one is struck out.
 
 ## What's checked as it runs
 
 - The model itself, handed back unchanged, is always refused. That's proved, but only because each model is checked as it's made, and thrown away if it suits a commission.
-- A saved logbook is checked as it's read. An entry that's damaged or repeats a chart is left out, and so is everything if the text isn't a list of entries. The logbook says so until the next save, which sets the old text aside in the browser's storage.
+- A saved logbook is checked as it's read. An entry that's damaged or repeats a chart is left out, and so is everything if the text isn't a list of entries. That the sound ones are kept is only tested. The logbook says so until the next save, which sets the old text aside in the browser's storage.
 
 ## What's only tested
 
