@@ -64,10 +64,13 @@ test "two commissions are too few to judge by, and the logbook fits a phone" {
   expect tab.count(css(".fit")) == 0 and not tab.overflows_horizontally(css("html"))
 }
 
-test "the average of one miss is that miss" {
+test "the average of one miss is that miss, and there's none once it's struck out" {
   tab = open_logbook([(2826, 480, 0)])
   expect tab.texts(css("tbody td:nth-child(7)")) == ["+0.1%"]
   expect tab.texts(css("h2")) == ["You miss by 0.1% on average"]
+  tab.click("Strike out no. 1")
+  tab.click("Strike it out")
+  expect tab.texts(css("h2")) == [] and tab.is_visible(css(".empty"))
 }
 
 // Each replaces some of an entry's saved text.
