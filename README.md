@@ -13,8 +13,6 @@ It's written in Stet, whose pages are experimental, and it has been tried only i
 
 ## Where the brief was open
 
-- **What does it mean to inflate an estimate?** You stop when your land looks equal to the model. So a feature inflates your estimates if it makes your own land look larger, which shows as a shortage. The logbook doesn't weigh the model's coast.
-- **What is a crescent?** One island, with no lagoon and one deep bay. Every shape is judged by such counts, so a V will pass too, and both of the two atolls' lagoons may be in one island.
 - **Is a tracing still a copy once it's been pulled apart?** Land is matched to the model as one piece, so the model's halves, ten cells apart, pass as twins on about half the charts. Matching each island by itself would refuse honest islets too, since a small one fits on any model.
 - **May a chart be logged again once it's struck out?** It may, though its area has been seen by then. To stop that, the logbook would have to remember the charts that were struck out.
 
@@ -25,11 +23,13 @@ It's written in Stet, whose pages are experimental, and it has been tried only i
 - A chart's number always gives the same island, since links and logbooks rely on it. Most charts pass over an island that's too small or would suit a commission, so changing a term can break this, as changing the generator can.
 - There's no gauge. Until the score, nothing that the board says tells of the size that's wanted.
 - Shape is checked before size. A refusal shows no area, costs nothing and isn't logged.
+- Shapes are judged by counts of islands, lagoons and deep bays. So a V passes as a crescent, and both lagoons of Two atolls may be in one island.
 - Dry cells that meet at a corner are one island, and water can't pass between them. A lagoon is any water that's cut off from the chart's edge, which is always sea. Even one cell counts as an island or a lagoon.
 - No island may be over three times another, and each lagoon has to be at least a twelfth the size of the land. A bay is deep if it's a quarter the size of the land, divided by the number of bays ordered.
 - Land is a copy if over 82% of it lies on the model, once it's been scaled to the same area, and moved, turned or flipped as one piece.
 - A miss of up to 2% earns a gold seal, 6% silver and 12% bronze. A miss is shown rounded away from zero.
 - Only the first try at a chart is logged, unless it's struck out. The logbook stays in the browser. Unfinished land isn't saved, so the browser asks before the page is left or reloaded.
+- To inflate an estimate is to make you stop short. You stop when your land looks equal to the model, so whatever makes your own land look larger shows as a shortage. The logbook doesn't weigh the model's coast.
 - The logbook fits coast and lagoons together, so that neither is blamed for the other. It compares commissions, each by the coast that you usually give it, since land that's left too thin has a longer coast for that reason alone. So it takes several shapes. It names a habit only if that's over 1% and outside its 90% margin of error, so about one long logbook in ten names a given habit by chance. Until each shape has been played a few times, it can be nearly one in five.
 
 ## What's proved
