@@ -1,7 +1,7 @@
 import crc
 import random
 import ./grid { cells_of, column_of, mask_where }
-import ./shapes { discs, example, shape, turned, with_spit }
+import ./shapes { discs, example, pulled_apart, resized, shape, turned, with_spit }
 import ./survey { coast_ratio }
 
 test "a model is one ragged island, which no honest shape is taken for a copy of" {
@@ -57,6 +57,30 @@ test "the model cut in two isn't a pair of twins" {
   middle = by_column[by_column.size / 2]
   halves = mask_where(cell => order.model_land[cell] and column_of(cell) != middle)
   expect order.inspect(halves).unmet.has(:no_copy)
+}
+
+test "the model's halves are a copy when they're set well apart, and at a smaller size too" {
+  order = Order(2, :twins)
+  halves = pulled_apart(order.model_land, x => if x < 80 { -6 } else { 6 })
+  expect area(halves) == 2189
+  expect order.judge(halves) == :refused(:no_copy)
+  expect order.judge(resized(halves, 0.8)) == :refused(:no_copy)
+}
+
+test "the model in three slices isn't three islets" {
+  order = Order(2, :three_islets)
+  slices = pulled_apart(order.model_land, x => if x < 70 { -12 } else if x < 90 { 0 } else { 12 })
+  expect order.judge(slices) == :refused(:no_copy)
+}
+
+test "plain round islets are scored" {
+  twins = discs([(40, 60, 19), (120, 60, 19)])
+  expect Order(2, :twins).judge(twins) is :scored(score)
+    and (score.built_area, score.per_mille(), score.seal()) == (2258, 32, some(:silver))
+
+  islets = discs([(35, 35, 16), (120, 35, 16), (80, 90, 16)])
+  expect Order(3, :three_islets).judge(islets) is :scored(score)
+    and (score.built_area, score.per_mille(), score.seal()) == (2391, 32, some(:silver))
 }
 
 test "every commission has the term against copies" {

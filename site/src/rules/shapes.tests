@@ -3,7 +3,7 @@ import math
 import vectors { vec2 }
 import ./commission { Commission }
 import ./grid {
-  Mask, cell_under, cells_of, center_of, centroid, column_of, distance_to_edge, mask_where, row_of,
+  Mask, cell_at, cell_under, cells_of, center_of, centroid, column_of, distance_to_edge, mask_where, row_of,
 }
 
 pub fn shape(is_dry: fn(Int, Int) -> Bool) -> Mask {
@@ -56,6 +56,22 @@ pub fn turned(land: Mask, degrees: F64) -> Mask {
   mask_where(cell => {
     cell_under(middle + (center_of(cell) - middle).rotate(heading)) is some(from) and land[from]
   })
+}
+
+// The same land, at `scale` times its width and height about the middle of the chart.
+pub fn resized(land: Mask, scale: F64) -> Mask {
+  middle = vec2(80.0, 60.0)
+  mask_where(cell => cell_under(middle + (center_of(cell) - middle) / scale) is some(from) and land[from])
+}
+
+// The same land, with each column moved east by as many cells as `push` gives for it.
+pub fn pulled_apart(land: Mask, push: fn(Int) -> Int) -> Mask {
+  var pulled = mask_where(_ => false)
+  for cell in cells_of(land) {
+    pulled[cell_at(column_of(cell) + push(column_of(cell)), row_of(cell))] = true
+  }
+
+  pulled
 }
 
 // The same land, and a spit four cells wide that runs out from its middle for at most `length`.
