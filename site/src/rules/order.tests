@@ -1,7 +1,7 @@
 import crc
 import random
 import ./grid { cells_of, column_of, mask_where }
-import ./shapes { discs, example, pulled_apart, resized, shape, turned, with_spit }
+import ./shapes { cut_up, discs, example, pulled_apart, resized, shape, strewn, turned, with_spit }
 import ./survey { coast_ratio }
 
 test "a model is one ragged island, which no honest shape is taken for a copy of" {
@@ -113,4 +113,17 @@ test "no tracing earns a seal by growing a spit, whichever way it points and how
   var length = 80.0
   while 100 * area(with_spit(model, direction, length)) > 112 * area(model) { length -= 4.0 }
   expect is_copy(turned(with_spit(model, direction, length), 360.0 * rng.float()), model)
+}
+
+test "a tracing is a copy at any size, however it's cut up and wherever the pieces are put" {
+  set_time_limit(120s)
+  var rng = random.new(each(1..=60))
+  order = Order(1 + rng.below(chart_count), :twins)
+  var land: Mask? = none
+  while land is none {
+    tracing = resized(order.model_land, 0.6 + 0.5 * rng.float())
+    land = strewn(cut_up(tracing, 2 + rng.below(4), edit rng), edit rng)
+  }
+
+  expect land is some(pieces) and order.inspect(pieces).unmet.has(:no_copy)
 }

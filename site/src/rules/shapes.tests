@@ -1,9 +1,11 @@
 // Shapes for the other tests to measure.
 import math
+import random
 import vectors { vec2 }
 import ./commission { Commission }
+import ./regions { Region, neighbors }
 import ./grid {
-  Mask, cell_at, cell_under, cells_of, center_of, centroid, column_of, distance_to_edge, mask_where, row_of,
+  Column, Mask, Row, cell_at, cell_under, cells_of, center_of, centroid, column_of, distance_squared, distance_to_edge, mask_where, row_of,
 }
 
 pub fn shape(is_dry: fn(Int, Int) -> Bool) -> Mask {
@@ -72,6 +74,39 @@ pub fn pulled_apart(land: Mask, push: fn(Int) -> Int) -> Mask {
   }
 
   pulled
+}
+
+// Cuts the land along straight lines, drawn at random.
+pub fn cut_up(land: Mask, count: Int, edit rng: random.Rng) -> List<Region> {
+  cells = cells_of(land)
+  seeds = rng.sample(cells, count)
+  seeds.map(seed => cells.filter(cell => seeds.min_by(other => distance_squared(cell, other)) == seed))
+}
+
+// Puts each piece anywhere on the chart, clear of the others. This is none if it finds no room.
+pub fn strewn(pieces: [Region], edit rng: random.Rng) -> Mask? {
+  var land = mask_where(_ => false)
+  for piece in pieces {
+    for cell in try room_for(piece, land, edit rng) { land[cell] = true }
+  }
+
+  land
+}
+
+fn room_for(piece: Region, land: Mask, edit rng: random.Rng) -> Region? {
+  for _ in 0..100 {
+    (east, south) = (rng.between(-80, 80), rng.between(-60, 60))
+    moved = piece.filter_map(cell => {
+      cell_at(try Column.of(column_of(cell) + east), try Row.of(row_of(cell) + south))
+    })
+
+    if moved.size == piece.size
+        and moved.all(cell => neighbors(cell, :sides_and_corners).all(next => not land[next])) {
+      return moved
+    }
+  }
+
+  none
 }
 
 // The same land, and a spit four cells wide that runs out from its middle for at most `length`.
