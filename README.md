@@ -13,7 +13,6 @@ It's written in Stet, whose pages are experimental, and it has been tried only i
 
 ## Where the brief was open
 
-- **Is a tracing still a copy once it's been pulled apart?** Land is matched to the model as one piece, so the model's halves, ten cells apart, pass as twins on about half the charts. Matching each island by itself would refuse honest islets too, since a small one fits on any model.
 - **May a chart be logged again once it's struck out?** It may, though its area has been seen by then. To stop that, the logbook would have to remember the charts that were struck out.
 
 ## The rules
@@ -27,6 +26,7 @@ It's written in Stet, whose pages are experimental, and it has been tried only i
 - Dry cells that meet at a corner are one island, and water can't pass between them. A lagoon is any water that's cut off from the chart's edge, which is always sea. Even one cell counts as an island or a lagoon.
 - No island may be over three times another, and each lagoon has to be at least a twelfth the size of the land. A bay is deep if it's a quarter the size of the land, divided by the number of bays ordered.
 - Land is a copy if over 82% of it lies on the model, once it's been scaled to the same area, and moved, turned or flipped as one piece.
+- Land of two or more islands is also a copy if, once it's all been scaled to the model's area, its islands can each be slid, with no turning or flipping, to cover over 90% of the model between them. They may overlap, but a cell that's covered twice counts once. This has two limits: the search may fall a little short of the best fit, and a tracing that's both cut and turned may pass.
 - A miss of up to 2% earns a gold seal, 6% silver and 12% bronze. A miss is shown rounded away from zero.
 - Only the first try at a chart is logged, unless it's struck out. The logbook stays in the browser. Unfinished land isn't saved, so the browser asks before the page is left or reloaded.
 - To inflate an estimate is to make you stop short. You stop when your land looks equal to the model, so whatever makes your own land look larger shows as a shortage. The logbook doesn't weigh the model's coast.

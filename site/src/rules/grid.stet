@@ -36,9 +36,8 @@ pub fn centroid(cells: [Cell]) -> Point {
 
 // This is none for a point that's off the chart.
 pub fn cell_under(point: Point) -> Cell? {
-  x = try Column.of(point.x.floor().to_int_clamped())
-  y = try Row.of(point.y.floor().to_int_clamped())
-  cell_at(x, y)
+  if not (0.0 <= point.x < F64(columns) and 0.0 <= point.y < F64(rows)) { return none }
+  cell_at(point.x.to_int_clamped(0, columns - 1), point.y.to_int_clamped(0, rows - 1))
 }
 
 // How many cells lie between this one and the nearest edge of the chart.

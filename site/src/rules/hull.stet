@@ -26,9 +26,11 @@ fn one_side(cells: [Cell]) -> List<Cell> {
   corners
 }
 
+// The corners are in order, so only the stretch of rope that runs past a cell can shut it out.
 fn is_within(corners: [Cell], cell: Cell) -> Bool {
   for i in 1..corners.size {
-    if turn(corners[i - 1], corners[i], cell) < 0 { return false }
+    (from, to) = (corners[i - 1], corners[i])
+    if min(from, to) <= cell <= max(from, to) { return turn(from, to, cell) >= 0 }
   }
 
   true

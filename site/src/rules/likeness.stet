@@ -2,9 +2,15 @@
 import math
 import vectors { vec2 }
 import ./grid { Mask, Point, cell_under, cells_of, center_of, centroid }
+import ./jigsaw { coverage }
+import ./survey { islands_of }
 
 // Plain crescents, rings and the rest lie no more than about four fifths on a model.
 const most_likeness = 0.82
+
+// Two or three round islets of a size cover less of a model than this.
+const most_coverage = 0.9
+
 const turns = 36
 
 // A nudge slides the land east or south by a stride of so many cells, or turns it by about as far.
@@ -16,7 +22,12 @@ const nudges = [
   (-1.0, 0.0, 0.0), (0.0, -1.0, 0.0), (0.0, 0.0, -1.0),
 ]
 
-pub fn is_copy(land: Mask, model: Mask) -> Bool { likeness(land, model) > most_likeness }
+// The land may match the model as one piece, or an island at a time.
+pub fn is_copy(land: Mask, model: Mask) -> Bool {
+  islands = islands_of(land)
+  likeness(land, model) > most_likeness
+    or (islands.size >= 2 and coverage(islands, model) > most_coverage)
+}
 
 // The largest share of `land` that lies on the model, once it's been moved, turned or flipped any
 // way. It's first scaled to the model's area, so the answer says nothing about size.

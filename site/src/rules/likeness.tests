@@ -22,11 +22,13 @@ test "other shapes aren't copies, and nor is open water" {
 }
 
 // A block of 1,000 cells, with as many at each end moved so far off that no turn brings them back.
+// They're stood in a line there, so that sliding can't bring many back either.
 fn block_without(moved: Int) -> Mask {
   shape((x, y) => {
     at = 50 * (y - 50) + x - 50
-    50 <= x < 100
-      and (moved <= at < 1000 - moved or 0 <= at + 1500 < moved or 1000 - moved <= at - 1500 < 1000)
+    (50 <= x < 100 and moved <= at < 1000 - moved)
+      or (x == 5 and 15 <= y < 15 + moved)
+      or (x == 144 and 105 - moved <= y < 105)
   })
 }
 

@@ -2,6 +2,7 @@
 import random
 import ./commission { Commission, Term }
 import ./grid { Mask, area }
+import ./jigsaw { coverage }
 import ./likeness { is_copy, likeness }
 import ./model { least_area, ragged_island }
 import ./regions { Region }
@@ -50,8 +51,16 @@ fn suits_no_commission(land: Mask) -> Bool {
 // What the surveyor makes of the shape.
 pub data Inspection { found: Survey, unmet: List<Term> }
 
+spec fn Order.is_cut_up_copy(self, land: Mask) -> Bool {
+  islands_of(land).size >= 2 and coverage(islands_of(land), @model_land) > 0.9
+}
+
 spec fn Order.is_broken(self, term: Term, land: Mask) -> Bool {
-  @commission.is_broken(term, survey(land), likeness(land, @model_land) > 0.82)
+  @commission.is_broken(
+    term,
+    survey(land),
+    likeness(land, @model_land) > 0.82 or @is_cut_up_copy(land),
+  )
 }
 
 pub fn Order.inspect(self, land: Mask) -> Inspection {
@@ -86,6 +95,7 @@ pub fn Order.judge(self, land: Mask) -> Verdict {
   // Handing the model back never earns a score, and nor does a near copy, whatever was ordered.
   claim if land == @model_land { result is :refused(_) }
   claim if likeness(land, @model_land) > 0.82 { result is :refused(_) }
+  claim if @is_cut_up_copy(land) { result is :refused(_) }
 
   // Nobody makes up the number of islands with a speck.
   claim if result is :scored(score) {

@@ -5,7 +5,8 @@ import vectors { vec2 }
 import ./commission { Commission }
 import ./regions { Region, neighbors }
 import ./grid {
-  Column, Mask, Row, cell_at, cell_under, cells_of, center_of, centroid, column_of, distance_squared, distance_to_edge, mask_where, row_of,
+  Column, Mask, Row, cell_at, cell_under, cells_of, center_of, centroid, column_of,
+  distance_squared, distance_to_edge, mask_where, row_of,
 }
 
 pub fn shape(is_dry: fn(Int, Int) -> Bool) -> Mask {
@@ -63,7 +64,9 @@ pub fn turned(land: Mask, degrees: F64) -> Mask {
 // The same land, at `scale` times its width and height about the middle of the chart.
 pub fn resized(land: Mask, scale: F64) -> Mask {
   middle = vec2(80.0, 60.0)
-  mask_where(cell => cell_under(middle + (center_of(cell) - middle) / scale) is some(from) and land[from])
+  mask_where(
+    cell => cell_under(middle + (center_of(cell) - middle) / scale) is some(from) and land[from]
+  )
 }
 
 // The same land, with each column moved east by as many cells as `push` gives for it.
@@ -80,7 +83,9 @@ pub fn pulled_apart(land: Mask, push: fn(Int) -> Int) -> Mask {
 pub fn cut_up(land: Mask, count: Int, edit rng: random.Rng) -> List<Region> {
   cells = cells_of(land)
   seeds = rng.sample(cells, count)
-  seeds.map(seed => cells.filter(cell => seeds.min_by(other => distance_squared(cell, other)) == seed))
+  seeds.map(
+    seed => cells.filter(cell => seeds.min_by(other => distance_squared(cell, other)) == seed)
+  )
 }
 
 // Puts each piece anywhere on the chart, clear of the others. This is none if it finds no room.
