@@ -38,6 +38,21 @@ test "82% of the land may lie on the model, and no more" {
   expect likeness(block_without(89), model) == 0.822 and is_copy(block_without(89), model)
 }
 
+// Two blocks, far apart, of which the second has `fitting` cells and a tail that makes it up
+// to 500.
+fn blocks_with_tail(fitting: Int) -> Mask {
+  shape((x, y) => {
+    (5 <= y < 25 and (5 <= x < 30 or 0 <= 20 * (x - 130) + y - 5 < fitting))
+      or (130 <= x < 132 and 0 <= 2 * (y - 25) + x - 130 < 500 - fitting)
+  })
+}
+
+test "the islands may cover 90% of the model between them, and no more" {
+  model = block_without(0)
+  expect coverage(islands_of(blocks_with_tail(400)), model) == 0.9
+  expect not is_copy(blocks_with_tail(400), model) and is_copy(blocks_with_tail(401), model)
+}
+
 // Otherwise "Not a copy" would turn on and off as the land neared the size that's wanted.
 test "likeness doesn't follow the size of the land or of the model" {
   model_percent = each(60, 80, 100, 125)

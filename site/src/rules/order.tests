@@ -83,6 +83,13 @@ test "plain round islets are scored" {
     and (score.built_area, score.per_mille(), score.seal()) == (2391, 32, some(:silver))
 }
 
+test "round islets aren't a copy of any of the first hundred charts" {
+  set_time_limit(120s)
+  model = Order(each(1..=100), :twins).model_land
+  expect not is_copy(discs([(40, 60, 19), (120, 60, 19)]), model)
+  expect not is_copy(discs([(35, 35, 16), (120, 35, 16), (80, 90, 16)]), model)
+}
+
 test "every commission has the term against copies" {
   order = Order(12, each(Commission.all))
   expect order.inspect(order.model_land).unmet.has(:no_copy)
