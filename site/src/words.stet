@@ -53,7 +53,7 @@ pub fn refusal(term: Term, commission: Commission, found: Survey) -> Text {
     :bays => "Too few deep bays. Draw the arms out further, or dredge between them."
     :fair_shares => "The shares aren't fair. No island may be over three times the size of another."
     :wide_lagoons => "That's a puddle. A lagoon has to be at least a twelfth the size of your land."
-    :no_copy => "That's too like the model. Spread your land out, or bend it another way."
+    :no_copy => "That's too like the model, whole or in pieces. Give your land a shape of its own."
   }
 }
 

@@ -1,7 +1,9 @@
 import test_tabs { css }
 import ../playing { arc, begin_sweep, finish, ground_at, land_after, open_game, point, sweep }
-import ../rules/grid { area }
+import ../rules/grid { area, cells_of }
 import ../rules/order { Order }
+import ../rules/runs { runs_of }
+import ../rules/shapes { pulled_apart }
 
 with test_tabs
 
@@ -18,6 +20,24 @@ test "the wrong shape is refused with no hint of its size, and can be mended" {
   expect tab.count(css(".refusal")) == 0
   finish(tab)
   expect tab.screen().contains("cells") and tab.screen().contains("%")
+}
+
+test "a tracing in two halves is refused with advice that suits it, and isn't logged" {
+  set_time_limit(180s)
+  tab = open_game("/?chart=2&shape=twins")
+  tab.click("Fine nozzle")
+  halves = pulled_apart(Order(2, :twins).model_land, x => if x < 80 { -6 } else { 6 })
+  for run in runs_of(cells_of(halves)) {
+    if run.row % 3 == 0 and run.size() > 4 {
+      sweep(tab, [(run.from + 1, run.row), (run.to - 2, run.row)])
+    }
+  }
+
+  tab.click("Finish")
+  expect tab.texts(css(".unmet")) == ["Not a copy"]
+  expect tab.texts(css(".refusal"))
+    == ["That's too like the model, whole or in pieces. Give your land a shape of its own."]
+  expect tab.stored(:local, "logbook") is none
 }
 
 // All that the page says, but for the chart's number, while a ring is made and is refused as other
