@@ -162,3 +162,18 @@ test "nine logbooks in ten have the true habits within their margins, however th
   expect fewest <= logbooks.count(found => is_within_margin(found.coast, per_coast)) <= 195
   expect fewest <= logbooks.count(found => is_within_margin(found.lagoon, per_lagoon)) <= 195
 }
+
+// One game of each commission, with these coasts.
+fn one_of_each(coasts: [Size; 8]) -> Findings {
+  misses = [2, -3, 1, -4, -9, 5, -12, 0]
+  findings(List.filled_by(8, i => game(Commission.all[i], 3000, 3000 + 30 * misses[i], coasts[i])))
+}
+
+test "a logbook with one game of each commission finds a habit with coasts, and none with lagoons" {
+  found = one_of_each([400, 420, 440, 460, 480, 500, 520, 540])
+  expect leanings(found) == "inflates, unclear"
+  expect found.coast is some(coast)
+    and (coast.size.to_fixed(1), coast.margin.to_fixed(1)) == ("-10.4", "2.1")
+  expect found.lagoon is some(lagoon)
+    and (lagoon.size.to_fixed(1), lagoon.margin.to_fixed(1)) == ("-0.7", "2.1")
+}
