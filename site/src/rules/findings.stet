@@ -31,6 +31,12 @@ pub fn Trial.of(entry: Entry) -> Trial {
   }
 }
 
+// Nothing that happens in a game, and least of all its miss, moves the coast that it's judged by.
+pub proof fn coast_is_fixed(entry: Entry, other: Entry) {
+  require entry.commission == other.commission
+  claim identical(Trial.of(entry).coast_ratio, Trial.of(other).coast_ratio)
+}
+
 // How much something adds to the surplus, and the margin of error at 90% confidence.
 pub data Effect { size: F64, margin: F64 }
 pub type Leaning = inflates | deflates | unclear

@@ -177,3 +177,28 @@ test "a logbook with one game of each commission finds a habit with coasts, and 
   expect found.lagoon is some(lagoon)
     and (lagoon.size.to_fixed(1), lagoon.margin.to_fixed(1)) == ("-0.7", "2.1")
 }
+
+test "whatever coasts the games had, the findings are the same" (coasts: [Size; 8]) {
+  expect one_of_each(coasts) == one_of_each([400; 8])
+}
+
+// Misses scatter by 15%, all in thickness, so they leave the length of each outline as it was.
+fn logbook_without_habit(games: Int, ratios: [F64], edit rng: random.Rng) -> Findings {
+  findings(List.filled_by(games, i => {
+    coast = 8.0 * ratios[i % 8] * (3000.0 / math.pi).sqrt()
+    built_area = (3000.0 + 450.0 * rng.normal()).to_int_clamped(1, 6000)
+    game(Commission.all[i % 8], 3000, built_area, coast.to_int_clamped())
+  }))
+}
+
+test "a player with no habit is told of each in one logbook in twenty, however they draw" {
+  set_time_limit(120s)
+  games = each(8, 16, 64)
+  ratios = each(usual_ratios, [1.8, 2.0, 1.7, 2.1, 2.3, 1.45, 2.7, 1.9], [2.0; 8])
+  var rng = random.new(1)
+  logbooks = List.filled_by(1000, _ => logbook_without_habit(games, ratios, edit rng))
+  for leaning in [Leaning.inflates, :deflates] {
+    expect 30 <= logbooks.count(found => found.coast?.leaning() == leaning) <= 70
+    expect 30 <= logbooks.count(found => found.lagoon?.leaning() == leaning) <= 70
+  }
+}
