@@ -30,7 +30,8 @@ It's written in Stet, whose pages are experimental, and it has been tried only i
 - A miss of up to 2% earns a gold seal, 6% silver and 12% bronze. A miss is shown rounded away from zero.
 - Only the first try at a chart is logged, unless it's struck out. The logbook stays in the browser. Unfinished land isn't saved, so the browser asks before the page is left or reloaded.
 - To inflate an estimate is to make you stop short. You stop when your land looks equal to the model, so whatever makes your own land look larger shows as a shortage. The logbook doesn't weigh the model's coast.
-- The logbook fits coast and lagoons together, so that neither is blamed for the other. It compares commissions, each by the coast that you usually give it, since land that's left too thin has a longer coast for that reason alone. So it takes several shapes. It names a habit only if that's over 1% and outside its 90% margin of error, so about one long logbook in ten names a given habit by chance. Until each shape has been played a few times, it can be nearly one in five.
+- The findings go by a fixed coast for each commission, since land that's left too thin has a longer coast for that reason alone. Against a round island of the same area, those are Crescent 2.0×, Ring 2.4×, Three islets 1.9×, Serpent 2.5×, Spectacles 2.8×, Twins 1.6×, Two atolls 3.2× and Compass rose 2.1×. They won't suit every player's drawing. The plot puts each game at its commission's figure, and the table has the game's own coast.
+- Effects and margins are those of ordinary least squares on that figure and on having a lagoon, so that neither is blamed for the other. That takes several shapes, and a few games of two whose figures are only 0.1 apart won't do. A habit is named only if it's over 1% and outside its 90% margin of error. So a player with no habit gets a "Yes" to a given question in about one logbook in twenty, and "Just the opposite" as often.
 
 ## What's proved
 

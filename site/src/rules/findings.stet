@@ -8,10 +8,9 @@
 // rest. Their slope is the coast's doing, and the gap between them is the lagoon's.
 //
 // A miss changes the coast too: land that's left too thin has more coast for its area. So the fit
-// goes by the coast that the player usually gives each commission, and not by each game's own.
+// goes by a fixed coast for each commission, and never by those that the player made.
 import ./commission { Commission }
 import ./logbook { Entry }
-import ./survey { coast_ratio }
 
 // The scatter is judged from the trials that are left over once the lines have been fitted.
 const fewest_spare_trials = 3
@@ -19,13 +18,24 @@ const fewest_in_each_group = 2
 const least_coast_spread = 0.02
 const least_effect = 1.0
 
+// In times the coast of a round island of the same area.
+table fixed_coast(commission: Commission) -> F64 {
+  :crescent     => 2.0
+  :ring         => 2.4
+  :three_islets => 1.9
+  :serpent      => 2.5
+  :spectacles   => 2.8
+  :twins        => 1.6
+  :two_atolls   => 3.2
+  :compass_rose => 2.1
+}
+
 // `surplus` is in percent of the model.
-pub data Trial { commission: Commission, coast_ratio: F64, has_lagoon: Bool, surplus: F64 }
+pub data Trial { coast_ratio: F64, has_lagoon: Bool, surplus: F64 }
 
 pub fn Trial.of(entry: Entry) -> Trial {
   Trial {
-    commission: entry.commission,
-    coast_ratio: coast_ratio(entry.coast, entry.score.built_area),
+    coast_ratio: fixed_coast(entry.commission),
     has_lagoon: entry.lagoons > 0,
     surplus: 100.0 * F64(entry.score.surplus()) / F64(entry.score.model_area),
   }
@@ -62,19 +72,13 @@ fn Group.of(take trials: List<Trial>) -> Group {
   }
 }
 
-// How far a trial lies from its group's mean point. `usual_coast` is the mean of `coast` over the
-// trials of the same commission.
-data Offset { coast: F64, usual_coast: F64, surplus: F64 }
+// How far a trial lies from its group's mean point.
+data Offset { coast: F64, surplus: F64 }
 
 fn Group.offsets(self) -> List<Offset> {
-  Commission.all.flat_map(commission => {
-    alike = @trials.filter(trial => trial.commission == commission)
-    total = alike.sum(trial => trial.coast_ratio)
-    alike.map(trial => Offset {
-      coast: trial.coast_ratio - @coast_ratio,
-      usual_coast: total / F64(alike.size) - @coast_ratio,
-      surplus: trial.surplus - @surplus,
-    })
+  @trials.map(trial => Offset {
+    coast: trial.coast_ratio - @coast_ratio,
+    surplus: trial.surplus - @surplus,
   })
 }
 
@@ -92,11 +96,11 @@ pub fn findings(trials: [Trial]) -> Findings {
 
   groups = groups_of(trials)
   offsets = groups.flat_map(group => group.offsets())
-  spread = offsets.sum(offset => offset.usual_coast.powi(2))
+  spread = offsets.sum(offset => offset.coast.powi(2))
   spare = trials.size - groups.size - 1
   if spare < fewest_spare_trials or spread < least_coast_spread { return Findings { groups } }
 
-  slope = offsets.sum(offset => offset.usual_coast * offset.surplus) / spread
+  slope = offsets.sum(offset => offset.coast * offset.surplus) / spread
   variance = offsets.sum(offset => (offset.surplus - slope * offset.coast).powi(2)) / F64(spare)
   noise = students_t(spare) * variance.sqrt()
   coast = Effect { size: slope, margin: noise / spread.sqrt() }

@@ -3,12 +3,11 @@ import random
 import ./commission { Commission }
 import ./score { Area, Score }
 
-// Each trial is of a different commission.
 fn find(solid: [(F64, F64)], hollow: [(F64, F64)]) -> Findings {
   var trials = List<Trial>()
   for i, (coast_ratio, surplus) in solid + hollow {
     has_lagoon = i >= solid.size
-    trials.push(Trial { commission: Commission.all[i], coast_ratio, has_lagoon, surplus })
+    trials.push(Trial { coast_ratio, has_lagoon, surplus })
   }
 
   findings(trials)
@@ -19,7 +18,7 @@ fn leanings(found: Findings) -> Text {
 }
 
 // These figures come from solving the normal equations in exact fractions, with t from a table.
-test "with no commission played twice, the effects and margins are an ordinary regression's" {
+test "the effects and margins are an ordinary regression's" {
   found = find([(1.0, 4.0), (1.5, -3.0), (2.5, -9.0)], [(2.0, -20.0), (2.5, -19.0), (3.5, -30.0)])
   expect found.coast is some(coast)
     and coast.size.is_near(-7.786, 0.001)
@@ -82,6 +81,11 @@ test "the margin is for 90% however long the logbook is, going by a printed tabl
   ] {
     expect students_t(degrees).is_near(printed, 0.01)
   }
+}
+
+test "each commission has the coast that README.md gives it" {
+  expect Commission.all.map(commission => game(commission, 3000, 2500, 400).coast_ratio)
+    == [2.0, 2.4, 1.9, 2.5, 2.8, 1.6, 3.2, 2.1]
 }
 
 test "land with two lagoons is grouped with land that has one" {
@@ -151,16 +155,14 @@ test "nine logbooks in ten have the true habits within their margins, however th
   set_time_limit(120s)
   (per_coast, per_lagoon) = each((0.0, 0.0), (-8.0, 0.0), (5.0, -10.0))
   player = Player { per_coast, per_lagoon, growth: each(0.0, 0.5, 1.0) }
-
-  // In a short logbook each game still sways its commission's usual coast, so it's four in five.
-  (games, fewest) = each((16, 155), (64, 165))
+  games = each(8, 16, 64)
   var rng = random.new(1)
   logbooks = List.filled_by(200, _ => {
     findings(List.filled_by(games, i => player.play(Commission.all[i % 8], edit rng)))
   })
 
-  expect fewest <= logbooks.count(found => is_within_margin(found.coast, per_coast)) <= 195
-  expect fewest <= logbooks.count(found => is_within_margin(found.lagoon, per_lagoon)) <= 195
+  expect 165 <= logbooks.count(found => is_within_margin(found.coast, per_coast)) <= 195
+  expect 165 <= logbooks.count(found => is_within_margin(found.lagoon, per_lagoon)) <= 195
 }
 
 // One game of each commission, with these coasts.

@@ -4,10 +4,10 @@ import icons { Icon }
 import extra/data_table { column }
 import widgets/dialog
 import ../journal
-import ../rules/findings { Trial }
 import ../rules/grid
 import ../rules/logbook { Entry }
 import ../rules/order { ChartNumber }
+import ../rules/survey { coast_ratio }
 import ../words
 import ./toolbar { IconButton }
 
@@ -34,7 +34,7 @@ fn Line.of(number: Int, entry: Entry) -> Line {
     sketch: entry.sketch,
     model: entry.score.model_area,
     built: entry.score.built_area,
-    coast: Trial.of(entry).coast_ratio,
+    coast: coast_ratio(entry.coast, entry.score.built_area),
     lagoons: entry.lagoons,
     miss: entry.score.per_mille(),
     seal: entry.score.seal()?.title else "No seal",

@@ -8,12 +8,12 @@ import ../rules/score { Score }
 
 with test_tabs
 
-// Each island has 2,827 cells, as a circle of radius 30 does, so 240 sides of coast make 1×.
-fn open_logbook(trials: [(Int, Int, Int)]) -> BrowserTab {
+// Each game is a commission, the model's area, the land's area, and the land's own coast.
+fn open_logbook(games: [(Commission, Int, Int, Int)]) -> BrowserTab {
   var book = Logbook()
-  for i, (model_area, coast, lagoons) in trials {
-    score = Score { model_area, built_area: 2827 }
-    _ = book.add(Entry { chart: i + 1, commission: Commission.all[i], score, coast, lagoons })
+  for i, (commission, model_area, built_area, coast) in games {
+    score = Score { model_area, built_area }
+    _ = book.add(Entry { chart: i + 1, commission, score, coast, lagoons: commission.lagoons })
   }
 
   tab = open_game()
@@ -22,16 +22,17 @@ fn open_logbook(trials: [(Int, Int, Int)]) -> BrowserTab {
   tab
 }
 
-// Without a lagoon the misses are +10%, 0% and -10% at 1×, 2× and 3×. With one, they're +25%, +15%
-// and +5% at 2×, 3× and 4×.
-const habitual: List<(Int, Int, Int)> = [
-  (2570, 240, 0), (2827, 480, 0), (3141, 720, 0), (2262, 480, 1), (2458, 720, 1), (2692, 959, 1),
+// Without a lagoon the misses are +4%, 0% and -5% at fixed coasts of 1.6×, 2× and 2.5×. With one,
+// they're +21%, +17% and +13% at 2.4×, 2.8× and 3.2×. The games' own coasts run the other way.
+const habitual: List<(Commission, Int, Int, Int)> = [
+  (:twins, 2500, 2600, 920), (:crescent, 2500, 2500, 790), (:serpent, 2500, 2375, 660),
+  (:ring, 2500, 3025, 620), (:spectacles, 2500, 2925, 490), (:two_atolls, 2500, 2825, 360),
 ]
 
 test "the logbook tells a habit with coasts from an opposite one with lagoons" {
   tab = open_logbook(habitual)
   expect tab.texts(css("hgroup > *"))
-    == ["You miss by 10.9% on average", "Of 6 commissions, 1 fell short and 4 ran over."]
+    == ["You miss by 10.0% on average", "Of 6 commissions, 1 fell short and 4 ran over."]
   expect tab.texts(css(".habit > *")) == [
     "Do long coasts inflate your estimates?",
     "Yes. They make land look larger, so you stop sooner.",
@@ -45,12 +46,27 @@ test "the logbook tells a habit with coasts from an opposite one with lagoons" {
 // The plot runs from 1× at x = 52 to 4× at 468, and y goes up from 132 by 4 for each percent.
 test "the plot puts each dot and line where its figures are" {
   tab = open_logbook(habitual)
-  expect tab.texts(css("svg text"))[..9]
-    == ["−30%", "−15%", "Equal", "+15%", "+30%", "1×", "2×", "3×", "4×"]
+  expect tab.texts(css("svg text")) == [
+    "−30%",
+    "−15%",
+    "Equal",
+    "+15%",
+    "+30%",
+    "1×",
+    "2×",
+    "3×",
+    "4×",
+    "The commission's fixed coast (a round island's is 1×)",
+  ]
   expect tab.count(css(".solid circle")) == 3 and tab.count(css(".hollow circle")) == 3
-  expect place(tab, ".solid circle:first-of-type", ["cx", "cy"]) == [52.0, 92.0]
-  expect place(tab, ".solid .fit", ["x1", "y1", "x2", "y2"]) == [52.0, 92.0, 329.0, 172.0]
-  expect place(tab, ".hollow .fit", ["x1", "y1", "y2"]) == [191.0, 32.0, 112.0]
+  expect place(tab, ".solid circle:first-of-type", ["cx", "cy"]) == [135.0, 116.0]
+  expect place(tab, ".solid .fit", ["x1", "y1", "x2", "y2"]) == [135.0, 116.0, 260.0, 152.0]
+  expect place(tab, ".hollow .fit", ["x1", "y1", "y2"]) == [246.0, 48.0, 80.0]
+}
+
+test "the table has each game's own coast" {
+  tab = open_logbook(habitual)
+  expect tab.texts(css("tbody td:nth-child(5)")) == ["1.5×", "2.0×", "2.5×", "3.0×", "3.5×", "4.0×"]
 }
 
 fn place(tab: BrowserTab, selector: Str, names: [Str]) -> List<F64> {
@@ -65,7 +81,7 @@ test "two commissions are too few to judge by, and the logbook fits a phone" {
 }
 
 test "the average of one miss is that miss, and there's none once it's struck out" {
-  tab = open_logbook([(2826, 480, 0)])
+  tab = open_logbook([(:crescent, 2826, 2827, 480)])
   expect tab.texts(css("tbody td:nth-child(7)")) == ["+0.1%"]
   expect tab.texts(css("h2")) == ["You miss by 0.1% on average"]
   tab.click("Strike out no. 1")

@@ -1,4 +1,4 @@
-// Each trial's miss against the length of its coast, with the lines that were fitted to them.
+// Each trial's miss against its commission's fixed coast, with the lines that were fitted to them.
 import ../rules/findings { Findings, Group, Trial }
 import ../words
 
@@ -29,7 +29,7 @@ pub view Plot(found: Findings) {
   live axes = Axes.fitting(found.groups.flat_map(group => group.trials))
 
   <figure class="card">
-    <svg viewBox="0 0 480 296" role="img" aria-label="Each miss, by the length of its coast">
+    <svg viewBox="0 0 480 296" role="img" aria-label="Each miss, by its commission's fixed coast">
       <Rulings axes={@axes}/>
       for i, group in found.groups key i {
         <Series group={group} slope={found.coast?.size} axes={@axes}/>
@@ -54,7 +54,7 @@ view Rulings(axes: Axes) {
   for ratio in 1..=axes.longest {
     <text x={axes.x(F64(ratio))} y="270" text-anchor="middle">"{ratio}×"</text>
   }
-  <text x="260" y="290" text-anchor="middle">"Coast, against a round island of the same area"</text>
+  <text x="260" y="290" text-anchor="middle">"The commission's fixed coast (a round island's is 1×)"</text>
 }
 
 view Series(group: Group, slope: F64?, axes: Axes) {
