@@ -56,6 +56,31 @@ test "two tabs write in one logbook, and an entry can be struck out" {
   expect first.texts(css("tbody td:nth-child(7)")) == ["−3.9%"]
 }
 
+fn strike_out_entry(tab: BrowserTab, number: Int) {
+  tab.click("Logbook")
+  tab.click("Strike out no. {number}")
+  tab.click("Strike it out")
+}
+
+test "a try at a chart that was struck out is practice, even after a reload" {
+  set_time_limit(180s)
+  tab = open_game("/?chart=3&shape=ring")
+  play_ring(tab, 30.0)
+  expect tab.is_visible("35.3% short") and tab.count(css(".practice")) == 0
+  strike_out_entry(tab, 1)
+  tab.reload()
+  play_ring(tab, 45.0)
+  expect tab.is_visible("3.9% short") and tab.count(css(".practice")) == 1
+  expect tab.attribute("Ring", "data-tip") == "Ring" and tab.count(css(".earned")) == 0
+  tab.click("Logbook")
+  expect tab.is_visible(css(".empty"))
+
+  tab.visit("/?chart=2&shape=ring")
+  play_ring(tab, 45.0)
+  tab.click("Logbook")
+  expect tab.texts(css("tbody tr")) == ["Ring 1 2,189 2,228 3.3× 1 +1.8% Gold seal"]
+}
+
 test "a refusal isn't logged, and the sand waits while the logbook is read" {
   tab = open_game("/?chart=3&shape=ring")
   sweep(tab, [(40, 60), (120, 60)])
