@@ -42,12 +42,22 @@ pub fn salvage(text: Str) -> Logbook? {
 
 pub fn Logbook.has(self, chart: ChartNumber) -> Bool { @entries.any(entry => entry.chart == chart) }
 
-// Returns false if the chart is there already.
+fn Logbook.has_logged(self, chart: ChartNumber) -> Bool { @has(chart) }
+
+// Returns false if the chart has been logged before.
 pub fn Logbook.add(edit self, take entry: Entry) -> Bool {
-  claim result == every other in old @entries { other.chart != entry.chart }
+  claim result == not old @has_logged(entry.chart)
+  claim if result {
+    every other in old @entries { other.chart != entry.chart }
+  }
+
+  claim every chart: ChartNumber {
+    @has_logged(chart) == (old @has_logged(chart) or chart == entry.chart)
+  }
+
   claim if result { @entries == old @entries + [entry] } else { identical(self, old self) }
 
-  if @has(entry.chart) { return false }
+  if @has_logged(entry.chart) { return false }
   @entries.push(entry)
   true
 }
@@ -55,6 +65,9 @@ pub fn Logbook.add(edit self, take entry: Entry) -> Bool {
 pub fn Logbook.strike_out(edit self, chart: ChartNumber) {
   claim not @has(chart)
   claim every entry in old @entries { entry.chart == chart or @entries.has(entry) }
+
+  // No chart gets a second first try, and none loses its first.
+  claim every other: ChartNumber { @has_logged(other) == old @has_logged(other) }
 
   // The others stay as they were and in their order, and nothing is added.
   claim @entries == (old @entries).filter(entry => entry.chart != chart)

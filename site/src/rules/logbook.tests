@@ -30,3 +30,34 @@ test "a saved logbook that has a chart twice isn't read" {
   expect json.try_decode<Logbook>(`{"entries":[` + "{first},{second}]}") is not none
   expect json.try_decode<Logbook>(`{"entries":[` + "{first},{first}]}") is none
 }
+
+type FewCharts = Int where 1 <= it <= 4
+type Step = play(FewCharts) | strike_out(FewCharts) | reopen
+
+test "only the first try at a chart is ever logged, whatever is struck out or reopened" (
+  steps: List<Step>,
+) {
+  var book = Logbook(), tried = Set<Int>(), listed = List<Int>()
+  for step in steps {
+    match step {
+      :play(chart) => {
+        is_first = tried.add(chart)
+        expect book.add(entry(chart, :ring, 900)) == is_first
+        if is_first { listed.push(chart) }
+      }
+      :strike_out(chart) => {
+        book.strike_out(chart)
+        listed.retain(other => other != chart)
+      }
+      :reopen => book = salvage(json.encode(book)) else panic("the logbook can't be read")
+    }
+
+    expect book.entries.map(kept => Int(kept.chart)) == listed
+  }
+}
+
+test "a chart whose entry was damaged has still had its first try" {
+  damaged = json.encode(entry(2, :ring, 900)).replace("ring", "trident")
+  var book = salvage(`{"entries":[` + "{damaged}]}") else panic("the logbook can't be read")
+  expect book.entries == [] and not book.add(entry(2, :ring, 1000))
+}
