@@ -11,10 +11,6 @@ It's written in Stet, whose pages are experimental, and it has been tried only i
     stet test --thorough --scripts    # runs the tests
     stet release                      # writes the site to site/dist
 
-## Where the brief was open
-
-- **May a chart be logged again once it's struck out?** It may, though its area has been seen by then. To stop that, the logbook would have to remember the charts that were struck out.
-
 ## The rules
 
 - Area is the exact count of dry cells. Shallows and enclosed water are never land.
@@ -28,7 +24,8 @@ It's written in Stet, whose pages are experimental, and it has been tried only i
 - Land is a copy if over 82% of it lies on the model, once it's been scaled to the same area, and moved, turned or flipped as one piece.
 - Land of two or more islands is also a copy if, once it's all been scaled to the model's area, its islands can each be slid, with no turning or flipping, to cover over 90% of the model between them. They may overlap, but a cell that's covered twice counts once. This has two limits: the search may fall a little short of the best fit, and a tracing that's both cut and turned may pass.
 - A miss of up to 2% earns a gold seal, 6% silver and 12% bronze. A miss is shown rounded away from zero.
-- Only the first try at a chart is logged, unless it's struck out. The logbook stays in the browser. Unfinished land isn't saved, so the browser asks before the page is left or reloaded.
+- Only the first try at a chart is logged. Any later one is practice, even if the entry has been struck out. A logbook that was saved before it remembered such charts doesn't know them, and may log them again.
+- The logbook stays in the browser. Unfinished land isn't saved, so the browser asks before the page is left or reloaded.
 - To inflate an estimate is to make you stop short. You stop when your land looks equal to the model, so whatever makes your own land look larger shows as a shortage. The logbook doesn't weigh the model's coast.
 - The findings go by a fixed coast for each commission, since land that's left too thin has a longer coast for that reason alone. Against a round island of the same area, those are Crescent 2.0×, Ring 2.4×, Three islets 1.9×, Serpent 2.5×, Spectacles 2.8×, Twins 1.6×, Two atolls 3.2× and Compass rose 2.1×. They won't suit every player's drawing. The plot puts each game at its commission's figure, and the table has the game's own coast.
 - Effects and margins are those of ordinary least squares on that figure and on having a lagoon, so that neither is blamed for the other. That takes several shapes, and a few games of two whose figures are only 0.1 apart won't do. A habit is named only if it's over 1% and outside its 90% margin of error. So a player with no habit gets a "Yes" to a given question in about one logbook in twenty, and "Just the opposite" as often.
@@ -56,7 +53,7 @@ The rules are in site/src/rules. These hold for every call that returns. No proo
 
 **The logbook**
 
-- It never has a chart twice. A new chart's entry goes at the end, and a second try changes nothing. Striking one out leaves just the others, unchanged and in order.
+- It never has a chart twice. A new chart's entry goes at the end, and a later try changes nothing, whatever has been struck out meanwhile. Striking one out leaves just the others, unchanged and in order. That it still knows a struck-out chart once it's been saved and read back is only tested.
 - A commission's best seal is the best that its entries earned.
 - The average miss lies between the best and the worst that are shown. That it's their mean is only tested.
 - A habit is named exactly when it's over 1% and outside its margin. Nothing is measured from under five games, and a lagoon's effect takes at least six, with two of each kind. That an effect is ever measured is only tested, and so is working out its size and margin.
@@ -65,7 +62,7 @@ The rules are in site/src/rules. These hold for every call that returns. No proo
 ## What's checked as it runs
 
 - The model itself, handed back unchanged, is always refused. That's proved, but only because each model is checked as it's made, and thrown away if it suits a commission.
-- A saved logbook is checked as it's read. An entry that's damaged or repeats a chart is left out, and so is everything if the text isn't a list of entries. That the sound ones are kept is only tested. The logbook says so until the next save, which sets the old text aside in the browser's storage.
+- A saved logbook is checked as it's read. An entry that's damaged or repeats a chart is left out, and so is everything if the text isn't a list of entries. A damaged entry's chart counts as struck out, if its number can be read. That, and that the sound ones are kept, are only tested. The logbook says that it's damaged until the next save, which sets the old text aside in the browser's storage.
 
 ## What's only tested
 

@@ -16,7 +16,8 @@ pub data Entry {
 
 pub Entry is Json
 
-pub type Logbook { pub readonly entries: List<Entry> }
+// `struck_out` has the charts that were logged and whose entries have gone.
+pub type Logbook { pub readonly entries: List<Entry>, struck_out: List<ChartNumber> = [] }
   // Once a model's area has been shown, a second try at it is no longer an estimate.
   // allow(slow-guard): a logbook grows by one entry for each game that its owner plays.
   claim every later in 0..@entries.size {
@@ -27,7 +28,8 @@ pub Logbook is Json
 
 pub fn Logbook.new() -> Logbook { Logbook { entries: [] } }
 
-data Unread is Json { entries: List<json.RawJson> }
+data Unread is Json { entries: List<json.RawJson>, struck_out: json.RawJson? = none }
+data DamagedEntry is Json { chart: ChartNumber }
 
 // Reads a saved logbook an entry at a time, so that a damaged one doesn't cost the rest.
 pub fn salvage(text: Str) -> Logbook? {
@@ -37,12 +39,20 @@ pub fn salvage(text: Str) -> Logbook? {
     _ = book.add(json.try_decode<Entry>(unread.text()) else continue)
   }
 
+  // A chart has still had its first try if its number is all that can be read.
+  for unread in saved.entries {
+    damaged = json.try_decode<DamagedEntry>(unread.text()) else continue
+    if not book.has(damaged.chart) { book.struck_out.push(damaged.chart) }
+  }
+
+  struck_out = json.try_decode<List<json.RawJson>>(saved.struck_out?.text() else "[]") else []
+  book.struck_out += struck_out.filter_map(unread => json.try_decode<ChartNumber>(unread.text()))
   book
 }
 
 pub fn Logbook.has(self, chart: ChartNumber) -> Bool { @entries.any(entry => entry.chart == chart) }
 
-fn Logbook.has_logged(self, chart: ChartNumber) -> Bool { @has(chart) }
+fn Logbook.has_logged(self, chart: ChartNumber) -> Bool { @has(chart) or @struck_out.has(chart) }
 
 // Returns false if the chart has been logged before.
 pub fn Logbook.add(edit self, take entry: Entry) -> Bool {
@@ -73,6 +83,7 @@ pub fn Logbook.strike_out(edit self, chart: ChartNumber) {
   claim @entries == (old @entries).filter(entry => entry.chart != chart)
 
   _ = @entries.remove(@entries.find_where(entry => entry.chart == chart) else return)
+  @struck_out.push(chart)
 }
 
 pub fn Logbook.best_seal(self, commission: Commission) -> Seal? {

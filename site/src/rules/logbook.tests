@@ -15,14 +15,14 @@ test "a commission's best seal comes from its closest first try" {
   expect json.try_decode<Logbook>(json.encode(book)) == book
 }
 
-test "striking out leaves the rest in order, and lets that chart be logged again" {
+test "striking out leaves the rest in order, and that chart isn't logged again" {
   var book = Logbook()
   for chart in [40, 10, 30, 20] { expect book.add(entry(chart, :ring, 900)) }
   book.strike_out(10)
   book.strike_out(99)
   expect book.entries.map(kept => kept.chart) == [40, 30, 20]
-  expect book.add(entry(10, :twins, 1000))
-  expect book.entries.map(kept => kept.chart) == [40, 30, 20, 10]
+  expect not book.add(entry(10, :twins, 1000)) and book.add(entry(99, :twins, 1000))
+  expect book.entries.map(kept => kept.chart) == [40, 30, 20, 99]
 }
 
 test "a saved logbook that has a chart twice isn't read" {
@@ -60,4 +60,13 @@ test "a chart whose entry was damaged has still had its first try" {
   damaged = json.encode(entry(2, :ring, 900)).replace("ring", "trident")
   var book = salvage(`{"entries":[` + "{damaged}]}") else panic("the logbook can't be read")
   expect book.entries == [] and not book.add(entry(2, :ring, 1000))
+}
+
+test "damage among the struck-out charts costs neither the others nor an entry" {
+  (struck_out, is_remembered) = each((`[0,"x",5,null]`, true), (`"waterlogged"`, false))
+  sound = json.encode(entry(1, :ring, 900))
+  text = `{"entries":[` + sound + `],"struck_out":` + struck_out + "}"
+  expect json.try_decode<Logbook>(text) is none
+  var book = salvage(text) else panic("the logbook can't be read")
+  expect book.entries == [entry(1, :ring, 900)] and book.add(entry(5, :ring, 900)) != is_remembered
 }

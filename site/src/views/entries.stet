@@ -86,7 +86,8 @@ view StrikeOut(line: Line) {
 }
 
 fn strike_out(chart: ChartNumber) {
-  detail = "It will no longer count toward the findings."
+  detail =
+    "It will no longer count toward the findings, and any later try at its chart will be practice."
   if await dialog.confirm(
     "Strike out this entry?",
     detail: detail,

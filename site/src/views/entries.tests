@@ -81,6 +81,39 @@ test "a try at a chart that was struck out is practice, even after a reload" {
   expect tab.texts(css("tbody tr")) == ["Ring 1 2,189 2,228 3.3× 1 +1.8% Gold seal"]
 }
 
+// As it was saved before the logbook remembered the charts that were struck out.
+const three_entries = `{"entries":[`
+  + `{"chart":1,"commission":"twins","score":{"model_area":2000,"built_area":1900},"coast":400,"lagoons":0,"sketch":""},`
+  + `{"chart":3,"commission":"ring","score":{"model_area":2318,"built_area":1500},"coast":800,"lagoons":1,"sketch":""},`
+  + `{"chart":5,"commission":"serpent","score":{"model_area":2000,"built_area":2200},"coast":600,"lagoons":0,"sketch":""}`
+  + `]}`
+
+test "an older logbook opens whole, and a chart that's struck out of it is practice in another tab" {
+  set_time_limit(120s)
+  (reader, player) = (open_game(), open_game("/?chart=3&shape=ring"))
+  reader.store(:local, "logbook", three_entries)
+  reader.click("Logbook")
+  expect reader.texts(css("tbody td:nth-child(7)")) == ["+10.0%", "−35.3%", "−5.0%"]
+  expect reader.count(css(".damaged")) == 0
+
+  sweep(player, arc(45.0))
+  reader.click("Strike out no. 2")
+  expect reader.has_text(css("dialog"), "any later try at its chart will be practice.")
+  reader.click("Strike it out")
+  finish(player)
+  expect player.count(css(".practice")) == 1
+  expect reader.texts(css("tbody td:nth-child(7)")) == ["+10.0%", "−5.0%"]
+  expect reader.count(css(".damaged")) == 0
+}
+
+test "a tab that hasn't heard of a struck-out chart doesn't log it" {
+  tab = open_game("/?chart=3&shape=ring")
+  saved = `{"entries":[],"struck_out":[3]}`
+  tab.store(:local, "logbook", saved, is_heard: false)
+  play_ring(tab, 45.0)
+  expect tab.count(css(".practice")) == 1 and tab.stored(:local, "logbook") == saved
+}
+
 test "a refusal isn't logged, and the sand waits while the logbook is read" {
   tab = open_game("/?chart=3&shape=ring")
   sweep(tab, [(40, 60), (120, 60)])
