@@ -16,7 +16,7 @@ It's written in Stet, whose pages are experimental, and it has been tried only i
 - Area is the exact count of dry cells. Shallows and enclosed water are never land.
 - Both charts are 160 by 120 cells, and are always drawn at the same size.
 - A chart's number always gives the same island, since links and logbooks rely on it. Most charts pass over an island that's too small or would suit a commission, so changing a term can break this, as changing the generator can.
-- There's no gauge. Until the score, nothing that the board says tells of the size that's wanted.
+- There's no gauge. Until the score, nothing that's written, drawn or styled tells of the size that's wanted, and being a copy doesn't depend on size.
 - Shape is checked before size. A refusal shows no area, costs nothing and isn't logged.
 - Shapes are judged by counts of islands, lagoons and deep bays. So a V passes as a crescent, and both lagoons of Two atolls may be in one island.
 - Dry cells that meet at a corner are one island, and water can't pass between them. A lagoon is any water that's cut off from the chart's edge, which is always sea. Even one cell counts as an island or a lagoon.
@@ -67,7 +67,7 @@ The rules are in site/src/rules. These hold for every call that returns. No proo
 ## What's only tested
 
 - That a number keeps its island. Checksums pin every cell of 106 charts, and two charts are compared with what the page draws. If one fails, undo the change: new checksums would break old links.
-- That there's no gauge on the screen. The page's words are compared for land that's too large, just right and too small, and each refusal's at four sizes. The canvases and styles aren't compared.
+- That there's no gauge on the screen. The page's words are compared for land that's too large, just right and too small, and each refusal's at four sizes. For one ring on three charts, the player's canvases and every element's class, style and other listed attributes are compared during a stroke, after it and after a refusal. The model's chart is compared before and after the stroke. Canvases are read along two crossing lines and at every fifth cell, so a small mark between those could be missed.
 - Likeness: at its limit, for tracings that are moved, flipped, turned, scaled or given a spit, and at several sizes. It tries every 10°, and then slides and turns the best for as long as that helps, so it can fall a little short of the best fit.
 - The rope round the land, against a slow search.
 - The jet, the length of a coast, and that making a model comes to an end with one ragged island.
