@@ -44,9 +44,9 @@ The rules are in site/src/rules. These hold for every call that returns. No proo
 
 **Judging**
 
-- Under every commission, land is scored exactly when it has the ordered islands, lagoons and deep bays, has fair shares and no puddle, and isn't a copy, all at the figures given above. A refusal names a term that the land does break. What each commission orders is only tested, and so is measuring how much land lies on the model.
+- Under every commission, land is scored exactly when it has the ordered islands, lagoons and deep bays, has fair shares and no puddle, and isn't a copy, all at the figures given above. A refusal names a term that the land does break. What each commission orders is only tested, and so is measuring how much land lies on the model and how much of the model its islands cover.
 - No island that's scored is under a seventh of the land.
-- Two models give the same checklist and the same refusal for the same land and commission, unless it's a copy of just one of them. That being a copy doesn't depend on size is only tested, and rounding to cells can tip land that's close to 82%.
+- Two models give the same checklist and the same refusal for the same land and commission, unless it's a copy of just one of them. That being a copy doesn't depend on size is only tested, and rounding to cells can tip land that's close to 82% or 90%.
 - The percentage is the miss rounded away from zero to a tenth, and the seals follow their limits exactly.
 - The pour lists each dry cell of either chart once. The cells left over number exactly the shortage, and those unfilled the surplus.
 - Changing an order's commission keeps its number and its model.
@@ -56,6 +56,7 @@ The rules are in site/src/rules. These hold for every call that returns. No proo
 - It never has a chart twice. A new chart's entry goes at the end, and a later try changes nothing, whatever has been struck out meanwhile. Striking one out leaves just the others, unchanged and in order. That it still knows a struck-out chart once it's been saved and read back is only tested.
 - A commission's best seal is the best that its entries earned.
 - The average miss lies between the best and the worst that are shown. That it's their mean is only tested.
+- Two games of one commission are judged by the same coast, whatever happened in them. The figures themselves are only tested.
 - A habit is named exactly when it's over 1% and outside its margin. Nothing is measured from under five games, and a lagoon's effect takes at least six, with two of each kind. That an effect is ever measured is only tested, and so is working out its size and margin.
 - Whatever the player does, only a score that the board has just given is logged, an entry is struck out only after a yes, and no other handler or task writes to the browser's storage. These claims are in site/src/app.stet, and trust Stet's experimental model of a page. The rest of an entry is only tested, and so is which one is struck out.
 
@@ -69,6 +70,7 @@ The rules are in site/src/rules. These hold for every call that returns. No proo
 - That a number keeps its island. Checksums pin every cell of 106 charts, and two charts are compared with what the page draws. If one fails, undo the change: new checksums would break old links.
 - That there's no gauge on the screen. The page's words are compared for land that's too large, just right and too small, and each refusal's at four sizes. For one ring on three charts, the player's canvases and every element's class, style and other listed attributes are compared during a stroke, after it and after a refusal. The model's chart is compared before and after the stroke. Canvases are read along two crossing lines and at every fifth cell, so a small mark between those could be missed.
 - Likeness: at its limit, for tracings that are moved, flipped, turned, scaled or given a spit, and at several sizes. It tries every 10°, and then slides and turns the best for as long as that helps, so it can fall a little short of the best fit.
+- Cut-up copies: at their limit, for tracings that are cut, strewn and scaled at random, for round islets on 100 charts, and against a search of every slide of two islands. In a wider trial with two and three islands, the search came within 1% of the best fit on 250 lands of 256, and was 3.6% short at worst. It moves only the five largest islands about, and drops any others into the gaps, so it can fall further short on land that no commission accepts.
 - The rope round the land, against a slow search.
 - The jet, the length of a coast, and that making a model comes to an end with one ragged island.
 - The logbook's effects and margins, against a regression that was solved separately, a printed table, and simulated players whose habits are known.
