@@ -51,6 +51,7 @@ fn rough_layout(ground: [Run], shapes: [List<Run>], spots: [Place], step: Step) 
   empty: Layout = List.filled(shapes.size, none)
   var layouts = List<Layout>()
   for lead, piece in rough.pieces {
+    // Whichever is best has a place for each piece.
     invariant every layout in layouts { layout.size == shapes.size }
 
     if lead == most_leads
@@ -59,8 +60,6 @@ fn rough_layout(ground: [Run], shapes: [List<Run>], spots: [Place], step: Step) 
     }
 
     for opening in piece.openings(step) {
-      invariant every layout in layouts { layout.size == shapes.size }
-
       var layout = empty
       layout[lead] = opening
       layouts.push(rough.settled(layout, lead + 1))
