@@ -54,7 +54,9 @@ view Rulings(axes: Axes) {
   for ratio in 1..=axes.longest {
     <text x={axes.x(F64(ratio))} y="270" text-anchor="middle">"{ratio}×"</text>
   }
-  <text x="260" y="290" text-anchor="middle">"The commission's fixed coast (a round island's is 1×)"</text>
+  <text x="260" y="290" text-anchor="middle">
+    "The commission's fixed coast (a round island's is 1×)"
+  </text>
 }
 
 view Series(group: Group, slope: F64?, axes: Axes) {
