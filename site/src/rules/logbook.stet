@@ -56,10 +56,10 @@ fn Logbook.has_logged(self, chart: ChartNumber) -> Bool { @has(chart) or @struck
 
 // Returns false if the chart has been logged before.
 pub fn Logbook.add(edit self, take entry: Entry) -> Bool {
+  claim result
+    == (not old @struck_out.has(entry.chart)
+      and every other in old @entries { other.chart != entry.chart })
   claim result == not old @has_logged(entry.chart)
-  claim if result {
-    every other in old @entries { other.chart != entry.chart }
-  }
 
   claim every chart: ChartNumber {
     @has_logged(chart) == (old @has_logged(chart) or chart == entry.chart)
