@@ -29,6 +29,19 @@ It's written in Stet, whose pages are experimental, and it has been tried only i
 - To inflate an estimate is to make you stop short. You stop when your land looks equal to the model, so whatever makes your own land look larger shows as a shortage. The logbook doesn't weigh the model's coast.
 - The findings go by a fixed coast for each commission, since land that's left too thin has a longer coast for that reason alone. Against a round island of the same area, those are Crescent 2.0×, Ring 2.4×, Three islets 1.9×, Serpent 2.5×, Spectacles 2.8×, Twins 1.6×, Two atolls 3.2× and Compass rose 2.1×. They won't suit every player's drawing. The plot puts each game at its commission's figure, and the table has the game's own coast.
 - Effects and margins are those of ordinary least squares on that figure and on having a lagoon, so that neither is blamed for the other. That takes several shapes, and a few games of two whose figures are only 0.1 apart won't do. A habit is named only if it's over 1% and outside its 90% margin of error. So a player with no habit gets a "Yes" to a given question in about one logbook in twenty, and "Just the opposite" as often.
+- A finding gives its effect as a range, from one end of that margin to the other.
+
+**Voyages**
+
+- Voyages are numbered 1 to 166,666. Voyage V has six legs, charts 6V−5 to 6V, played in order. From chart 1 on, their commissions go round as Crescent, Ring, Three islets, Serpent, Spectacles, Twins, Two atolls and Compass rose, and can't be changed. A voyage's number always gives everyone the same six legs.
+- Today's voyage goes by the player's own calendar, at the moment that it's chosen. 1 January 2027 is voyage 1, and so is any earlier date. Once the numbers run out, in 2483, it stays at the last.
+- `/?voyage=V` opens a voyage at its first unscored leg, or at its summary, and overrides a chart or a shape. A bad number is ignored. Entering or leaving a voyage asks before it discards unfinished land, and leaving starts free play on a new chart. Opening the leg that's already in hand keeps its land.
+- A leg is judged, poured and logged like any game. No model is shown before its leg, and until a leg is scored, nothing tells of the size that it wants.
+- A leg earns 100 points, less 2 for each 1% of its miss as shown, rounded down and never under 0. They appear, in the harbor and in the logbook, once the pour has ended. A complete voyage ranks Admiral from 576, Captain from 528, Mate from 456, and otherwise Deckhand.
+- A leg's points come only from the first try at its chart, and once it's scored, nothing that the player does changes them. If the chart has had a score outside the voyage, even one that was struck out, the leg says so beforehand, is practice and earns 0. If two tabs have the same leg, the first to finish counts. The other says that it's practice, and shows that leg's points after its own pour.
+- Striking out a leg's entry leaves its voyage as it was. A voyage is begun when its first leg is scored, and the logbook lists the last begun first. "Another voyage" is a random one that hasn't been begun.
+- A damaged voyage is left out, and costs no entry or other voyage. It starts again at its first leg, and the charts that it had scored are practice. If that happens while a later leg is in hand, that leg is logged but earns nothing.
+- The summary's dare links to `?voyage=V&beat=T`, and a leg has no dare of its own. T is ignored unless it's a whole number from 0 to 600. It's kept only in the address, so it outlasts a reload, but not leaving the voyage.
 
 ## What's proved
 
