@@ -8,7 +8,11 @@ pub view Habits(found: Findings) {
       effect={found.coast}
       occasion="For each 1× of extra coast"
       needs="This takes six or so commissions of several shapes, with coasts of different lengths."
-    />
+    >
+      <p class="muted">
+        "1× of coast is as much shore as a round island of the same area has. A coast of 2× is twice as long as that."
+      </p>
+    </Habit>
     <Habit
       subject="lagoons"
       effect={found.lagoon}
@@ -18,7 +22,7 @@ pub view Habits(found: Findings) {
   </div>
 }
 
-view Habit(subject: Str, effect: Effect?, occasion: Str, needs: Str) {
+view Habit(subject: Str, effect: Effect?, occasion: Str, needs: Str, children: view() = view() {}) {
   <article class="card habit">
     <h3>"Do {subject} inflate your estimates?"</h3>
     if effect is some(known) {
@@ -28,6 +32,7 @@ view Habit(subject: Str, effect: Effect?, occasion: Str, needs: Str) {
       <p class="answer">"It's too soon to say."</p>
       <p class="muted">{needs}</p>
     }
+    children()
   </article>
 }
 
@@ -40,7 +45,16 @@ fn answer(effect: Effect) -> Str {
 }
 
 fn evidence(effect: Effect) -> Text {
-  direction = if effect.size < 0.0 { "less" } else { "more" }
-  (size, margin) = (effect.size.abs().to_fixed(1), effect.margin.to_fixed(1))
-  "you build {direction} by {size}% of the model, give or take {margin}."
+  (least, most) = (change(effect.size - effect.margin), change(effect.size + effect.margin))
+  "you build between {least} and {most}, as a share of the model."
 }
+
+fn change(percent: F64) -> Text {
+  figure = "{percent.abs().to_fixed(1)}%"
+  if figure == "0.0%" { return figure }
+  if percent < 0.0 { "{figure} less" } else { "{figure} more" }
+}
+
+expect evidence(Effect { size: 22.9, margin: 26.8 }).contains("between 3.9% less and 49.7% more")
+expect evidence(Effect { size: 5.0, margin: 2.0 }).contains("between 3.0% more and 7.0% more")
+expect evidence(Effect { size: 2.0, margin: 2.04 }).contains("between 0.0% and 4.0% more")

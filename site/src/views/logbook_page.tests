@@ -36,10 +36,36 @@ test "the logbook tells a habit with coasts from an opposite one with lagoons" {
   expect tab.texts(css(".habit > *")) == [
     "Do long coasts inflate your estimates?",
     "Yes. They make land look larger, so you stop sooner.",
-    "For each 1× of extra coast, you build less by 10.0% of the model, give or take 0.0.",
+    "For each 1× of extra coast, you build between 10.0% less and 10.0% less, as a share of the model.",
+    "1× of coast is as much shore as a round island of the same area has. A coast of 2× is twice as long as that.",
     "Do lagoons inflate your estimates?",
     "Just the opposite. They make land look smaller, so you spray more.",
-    "With a lagoon, and allowing for its coast, you build more by 25.0% of the model, give or take 0.0.",
+    "With a lagoon, and allowing for its coast, you build between 25.0% more and 25.0% more, as a share of the model.",
+  ]
+}
+
+// As it was saved before there were voyages. The misses are +2%, −3%, +1%, −4%, −8%, +5%, −12% and
+// 0%.
+const one_of_each = `{"entries":[`
+  + `{"chart":1,"commission":"crescent","score":{"model_area":2000,"built_area":2040},"coast":600,"lagoons":0,"sketch":""},`
+  + `{"chart":2,"commission":"ring","score":{"model_area":2000,"built_area":1940},"coast":600,"lagoons":1,"sketch":""},`
+  + `{"chart":3,"commission":"three_islets","score":{"model_area":2000,"built_area":2020},"coast":600,"lagoons":0,"sketch":""},`
+  + `{"chart":4,"commission":"serpent","score":{"model_area":2000,"built_area":1920},"coast":600,"lagoons":0,"sketch":""},`
+  + `{"chart":5,"commission":"spectacles","score":{"model_area":2000,"built_area":1840},"coast":600,"lagoons":2,"sketch":""},`
+  + `{"chart":6,"commission":"twins","score":{"model_area":2000,"built_area":2100},"coast":600,"lagoons":0,"sketch":""},`
+  + `{"chart":7,"commission":"two_atolls","score":{"model_area":2000,"built_area":1760},"coast":600,"lagoons":2,"sketch":""},`
+  + `{"chart":8,"commission":"compass_rose","score":{"model_area":2000,"built_area":2000},"coast":600,"lagoons":0,"sketch":""}`
+  + `],"struck_out":[]}`
+
+test "an older logbook opens whole, and each finding is given as a range" {
+  tab = open_logbook([])
+  tab.store(:local, "logbook", one_of_each)
+  expect tab.count(css("tbody tr")) == 8 and tab.count(css(".damaged")) == 0
+  expect tab.texts(css(".answer"))
+    == ["Yes. They make land look larger, so you stop sooner.", "Not that the logbook can tell."]
+  expect tab.texts(css(".answer + p")) == [
+    "For each 1× of extra coast, you build between 12.1% less and 8.7% less, as a share of the model.",
+    "With a lagoon, and allowing for its coast, you build between 2.0% less and 1.3% more, as a share of the model.",
   ]
 }
 
