@@ -29,10 +29,12 @@ h2, h3 { font-family: var(--font-heading) }
 /* In a short window the desk narrows, so that the charts and the tools still fit on one screen. */
 .desk {
   box-sizing: border-box;
-  width: min(100%, clamp(62rem, (100dvh - 19rem) * 8 / 3, 110rem));
+  width: min(100%, clamp(62rem, (100dvh - var(--beside-charts, 19rem)) * 8 / 3, 110rem));
   margin-inline: auto;
   padding: 0.75rem var(--gutter) 1rem;
 }
+
+.desk:has(.passage) { --beside-charts: 23rem }
 
 .masthead {
   display: flex;

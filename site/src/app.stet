@@ -5,6 +5,7 @@ import widgets/toasts
 import widgets/tooltips
 import ./commands
 import ./dredger
+import ./game
 import ./helm
 import ./journal
 import ./rules/order { Order }
@@ -15,8 +16,9 @@ import ./views/logbook_page { LogbookPage }
 // Whatever the player does, only a score that the board gave is logged, and an entry is struck out
 // only after a yes. Nothing else writes to the browser's storage.
 claim before journal.record(entry) { Order.judge returned :scored(entry.score) }
+claim before journal.record_leg(_, _, entry) { Order.judge returned :scored(entry.score) }
 claim before journal.strike_out(_) { dialog.confirm returned true }
-claim never uses Storage.set except [journal.record, journal.strike_out]
+claim never uses Storage.set except [journal.record, journal.record_leg, journal.strike_out]
 
 table Screen | title: Str {
   harbor     | "Harbor"
@@ -34,7 +36,7 @@ fn show(chosen: Screen) {
 }
 
 fn press(event: KeyEvent) {
-  if @screen != :harbor { return }
+  if @screen != :harbor or game.passage?.stage is some(:summary(_)) { return }
   commands.perform(@listener.press(event, commands.all) else return)
 }
 

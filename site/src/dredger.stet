@@ -87,6 +87,8 @@ pub fn dock() {
 }
 
 pub fn sail() {
+  @stroke = none
+  @history.clear()
   @settled = @untouched
   @jet.pump = :spray
   @is_docked = false

@@ -1,20 +1,36 @@
-// The job in hand.
+// The job in hand, and the voyage that it's a leg of, if any.
 import router
 import ./dredger
 import ./journal
 import ./rules/commission { Commission, Term }
 import ./rules/contours { coast_sketch }
 import ./rules/grid { area }
-import ./rules/logbook { Entry }
+import ./rules/logbook { Entry, Stage, Standing }
 import ./rules/order { ChartNumber, Order, chart_count }
 import ./rules/pour { Pour }
 import ./rules/score { Score }
+import ./rules/voyage { Leg, LegIndex, VoyageNumber, chart_of, commission_of }
 
 const pour_ms = 4000.0
 
-pub var order = Order(linked_chart() else any_chart(), linked_commission() else :crescent)
+pub data Passage { number: VoyageNumber, stage: Stage }
+
+// This is none in free play. It stays on its leg even if another tab goes ahead.
+pub var passage: Passage? = linked_passage()
+
+pub live leg: (VoyageNumber, LegIndex)? = if @passage
+    is some(Passage { number, stage: :leg(index), .. }) {
+  (number, index)
+} else {
+  none
+}
+
+pub var order =
+  leg_order() else Order(linked_chart() else any_chart(), linked_commission() else :crescent)
+
 pub var score: Score? = none
 pub var is_practice = false
+var scored_as: Standing? = none
 var has_been_refused = false
 
 // This follows whole strokes, so the terms don't flicker while the jet is open.
@@ -28,6 +44,26 @@ pub var progress = 0.0
 pub live is_pouring = @score is not none and @progress < 1.0
 pub live pour: Pour? = @score.map(_ => Pour(@order.model_land, dredger.settled.land()))
 
+// What this try at the leg was counted as, or would be.
+pub live standing: Standing? = if @scored_as is none and @leg is some((number, index)) {
+  journal.book.standing(number, index)
+} else {
+  @scored_as
+}
+
+// A leg is saved as soon as it's scored, but its points would give the result away before the pour.
+pub live legs_shown: List<Leg> = match @leg {
+  some((number, index)) => {
+    scored = journal.book.legs_of(number)
+    if @score is none or @is_pouring { scored[..min(index, scored.size)] } else { scored }
+  }
+  none => []
+}
+
+tested claim if @leg is some((number, index)) {
+  @order.number == chart_of(number, index) and @order.commission == commission_of(number, index)
+}
+
 // A score is always that of the two charts on the screen, and the land stays as it was judged.
 tested claim dredger.is_docked == (@score is not none)
 
@@ -39,14 +75,39 @@ fn any_chart() -> ChartNumber { 1 + Random.below(chart_count) }
 fn linked_chart() -> ChartNumber? { ChartNumber.of(try router.query("chart")?.to_int()) }
 fn linked_commission() -> Commission? { Commission.from_name(try router.query("shape")) }
 
+fn linked_passage() -> Passage? {
+  number = try VoyageNumber.of(try router.query("voyage")?.bytes.parse_digits(10))
+  Passage { number, stage: journal.book.stage(number) }
+}
+
+fn leg_order() -> Order? {
+  (number, index) = try @leg
+  Order(chart_of(number, index), commission_of(number, index))
+}
+
 // A finished job makes way for a new chart. Otherwise the model and the sand stay as they are.
 pub fn choose(commission: Commission) {
+  if @passage is not none { return }
   @has_been_refused = false
   if @score is none { return @order.change_commission(commission) }
   @order = Order(any_chart(), commission)
-  @score = none
-  dredger.sail()
+  clear_water()
   router.replace("/")
+}
+
+// Goes to the voyage's first unscored leg, or to its summary.
+pub fn sail_on() {
+  current = @passage else return
+  @passage = Passage { ..current, stage: journal.book.stage(current.number) }
+  if leg_order() is some(next) { @order = next }
+  clear_water()
+}
+
+fn clear_water() {
+  @score = none
+  @scored_as = none
+  @has_been_refused = false
+  dredger.sail()
 }
 
 pub fn finish() {
@@ -61,7 +122,12 @@ pub fn finish() {
 fn accept(earned: Score) {
   dredger.dock()
   @score = earned
-  @is_practice = not journal.record(entry_for(earned))
+  if @leg is some((number, index)) {
+    @scored_as = journal.record_leg(number, index, entry_for(earned))
+  } else {
+    @is_practice = not journal.record(entry_for(earned))
+  }
+
   @progress = if Window.matches_media("(prefers-reduced-motion: reduce)") { 1.0 } else { 0.0 }
 }
 

@@ -1,7 +1,9 @@
 // What the harbor board says.
 import ./rules/commission { Commission, Term }
+import ./rules/logbook { Standing }
 import ./rules/score { Score, Seal }
 import ./rules/survey { Survey }
+import ./rules/voyage { points_for }
 
 pub table brief(commission: Commission) -> Str {
   :crescent     => "The fleet needs shelter. Curl one island round a deep bay."
@@ -76,6 +78,25 @@ pub table award(seal: Seal?) -> Str {
   some(:silver) => "Silver seal. Come within 2% for gold."
   some(:bronze) => "Bronze seal. Come within 6% for silver."
   none          => "No seal this time. Come within 12% for bronze."
+}
+
+pub fn points(count: Int) -> Text { count.with_noun("point", "points") }
+
+// Said from the start of a leg.
+pub table warning(standing: Standing) -> Str? {
+  :first_try       => none
+  :chart_was_tried => "This leg is practice, and earns 0 points. You've already had a score on its chart."
+  :leg_was_scored  => "This try is practice. The leg was finished first in another tab."
+  :out_of_turn     => "This try can't earn points, since an earlier leg has gone from the logbook."
+}
+
+pub fn earnings(standing: Standing, score: Score) -> Text {
+  match standing {
+    :first_try => "This leg earns {points(points_for(score))}."
+    :chart_was_tried => "This was practice, and earns 0 points."
+    :leg_was_scored => "This was practice. The leg keeps the points that it had."
+    :out_of_turn => "This earns no points. The voyage goes on at its first unscored leg."
+  }
 }
 
 expect headline(Score { model_area: 2000, built_area: 2000 }) == "Just as big!"

@@ -162,6 +162,20 @@ pub fn Logbook.legs_of(self, number: VoyageNumber) -> [Leg] {
   begun.legs
 }
 
+pub type Stage = leg(LegIndex) | summary(Voyage)
+
+// Where a voyage goes on from.
+pub fn Logbook.stage(self, number: VoyageNumber) -> Stage {
+  claim match result {
+    :leg(leg) => leg == @legs_of(number).size
+    :summary(done) =>
+      done.number == number and done.legs == @legs_of(number) and done.legs.size == 6
+  }
+
+  begun = @voyage(number) else return :leg(0)
+  :leg(LegIndex.of(begun.legs.size) else return :summary(begun))
+}
+
 // What a try at a leg counts as. It's out of turn only if an earlier leg has gone from the logbook.
 pub type Standing = first_try | chart_was_tried | leg_was_scored | out_of_turn
 

@@ -20,8 +20,8 @@ h2 span { font-size: 0.8em; font-weight: 400 }
 
 .choices button:hover { border-color: currentColor }
 .choices button[aria-pressed="true"] { border-color: var(--sea); background: var(--sea); color: var(--sand) }
-.choices svg { width: 1.6rem; height: 1.6rem }
-.choices path { fill: none; stroke: currentColor; stroke-width: 3.4; stroke-linecap: round; stroke-linejoin: round }
+svg { flex: none; width: 1.6rem; height: 1.6rem }
+path { fill: none; stroke: currentColor; stroke-width: 3.4; stroke-linecap: round; stroke-linejoin: round }
 
 .earned {
   position: absolute;

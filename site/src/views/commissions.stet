@@ -12,9 +12,11 @@ pub view Briefing() {
       <h2>{game.order.commission.title} <span>", with as much land as the model"</span></h2>
       <p>{words.brief(game.order.commission)}</p>
     </hgroup>
-    <div class="choices" role="group" aria-label="Commissions">
-      for commission in Commission.all { <Choice commission={commission}/> }
-    </div>
+    if game.passage is none {
+      <div class="choices" role="group" aria-label="Commissions">
+        for commission in Commission.all { <Choice commission={commission}/> }
+      </div>
+    }
   </div>
 }
 
@@ -41,9 +43,14 @@ view Choice(commission: Commission) {
     data-tip={@tip}
     on.click={game.choose(commission)}
   >
-    <svg viewBox="0 0 24 24" aria-hidden="true"><path d={emblem(commission)}/></svg>
-    if @best is some(seal) { <span class="earned seal-{seal.name}"></span> }
+    <Emblem commission={commission} seal={@best}/>
   </button>
+}
+
+// The seal goes on the corner of whatever this is in.
+pub view Emblem(commission: Commission, seal: Seal?) {
+  <svg viewBox="0 0 24 24" aria-hidden="true"><path d={emblem(commission)}/></svg>
+  if seal is some(earned) { <span class="earned seal-{earned.name}"></span> }
 }
 
 pub view Terms() {

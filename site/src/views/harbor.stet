@@ -1,15 +1,28 @@
 // The screen on which the game is played.
 import icons { Icon }
 import ../game
+import ../journal
 import ../words
 import ./challenge { Challenge }
 import ./charts { Charts }
 import ./commissions { Briefing, Terms }
+import ./passage { PassageBar, Warning }
 import ./result { Reckoning, Verdict }
+import ./summary { Summary }
 import ./toolbar { Toolbar }
 
 pub view Harbor() {
+  if game.passage?.stage is some(:summary(done)) {
+    <Summary done={done}/>
+  } else {
+    <Job/>
+  }
+}
+
+view Job() {
+  if game.leg is some((number, index)) { <PassageBar number={number} index={index}/> }
   <Briefing/>
+  <Warning/>
   <Charts/>
   <div class="bench">
     <div aria-live="polite"><Report/></div>
@@ -37,15 +50,24 @@ view Controls() {
     <button autofocus on.click={game.skip_pour()}>"Skip to the count"</button>
   } else if game.score is some(score) {
     <Reckoning score={score}/>
-    <div class="onward">
-      <button class="primary" autofocus on.click={game.choose(game.order.commission.next())}>
-        "Next commission"
-        <Icon name={icons.arrow_right}/>
-      </button>
-      <Challenge/>
-    </div>
+    <div class="onward"><Onward/></div>
   } else {
     <Toolbar/>
     <button class="primary finish" on.click={game.finish()}>"Finish"</button>
+  }
+}
+
+view Onward() {
+  if game.leg is some((number, _)) {
+    <button class="primary" autofocus on.click={game.sail_on()}>
+      if journal.book.stage(number) is :leg(_) { "Next leg" } else { "See the summary" }
+      <Icon name={icons.arrow_right}/>
+    </button>
+  } else {
+    <button class="primary" autofocus on.click={game.choose(game.order.commission.next())}>
+      "Next commission"
+      <Icon name={icons.arrow_right}/>
+    </button>
+    <Challenge/>
   }
 }

@@ -1,6 +1,7 @@
 .verdict { display: flex; align-items: center; gap: 1rem }
 h3 { margin: 0; font-size: 2.2rem; line-height: 1.1 }
 p { margin: 0 }
+.earnings { font-weight: 600 }
 
 .wax {
   display: grid;

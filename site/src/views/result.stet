@@ -10,7 +10,9 @@ pub view Verdict(score: Score) {
     <div>
       <h3>{words.headline(score)}</h3>
       <p>{words.award(score.seal())}</p>
-      if game.is_practice {
+      if game.standing is some(standing) {
+        <p class="earnings">{words.earnings(standing, score)}</p>
+      } else if game.is_practice {
         <p class="practice muted">"This was practice. Only your first try at a chart is logged."</p>
       }
     </div>

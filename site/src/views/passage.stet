@@ -1,0 +1,32 @@
+// How the voyage stands while a leg is played.
+import ../game
+import ../rules/voyage { LegIndex, VoyageNumber, commission_of, leg_count, total_of }
+import ../words
+import ./commissions { Emblem }
+
+pub view PassageBar(number: VoyageNumber, index: LegIndex) {
+  <section class="passage" aria-label="Voyage">
+    <p class="bearing">
+      <strong>"Voyage {number.with_commas()}"</strong> " "
+      <span>"Leg {index + 1} of {leg_count}"</span>
+    </p>
+    <ol class="route">
+      for leg in 0..leg_count {
+        commission = commission_of(number, leg)
+        scored = game.legs_shown.get(leg)
+        <li aria-current={if leg == index { "step" }} class.done={scored is not none}>
+          <Emblem commission={commission} seal={scored?.score.seal()}/>
+          {commission.title}
+        </li>
+      }
+    </ol>
+    <p class="tally"><strong>{words.points(total_of(game.legs_shown))}</strong></p>
+  </section>
+}
+
+// It stays after the score, so that the charts don't jump as the pour begins.
+pub view Warning() {
+  standing = game.standing else return
+
+  if words.warning(standing) is some(text) { <p class="alert warning" role="status">{text}</p> }
+}
