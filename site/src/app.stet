@@ -6,6 +6,7 @@ import widgets/tooltips
 import ./commands
 import ./dredger
 import ./game
+import ./gangway
 import ./helm
 import ./journal
 import ./rules/order { Order }
@@ -19,6 +20,10 @@ claim before journal.record(entry) { Order.judge returned :scored(entry.score) }
 claim before journal.record_leg(_, _, entry) { Order.judge returned :scored(entry.score) }
 claim before journal.strike_out(_) { dialog.confirm returned true }
 claim never uses Storage.set except [journal.record, journal.record_leg, journal.strike_out]
+
+// Entering or leaving a voyage asks before it discards land.
+claim before game.embark(_) { gangway.may_discard returned true }
+claim before game.go_ashore() { gangway.may_discard returned true }
 
 table Screen | title: Str {
   harbor     | "Harbor"

@@ -23,6 +23,7 @@ var history = undo.History<Seabed>.new(max_steps: 100)
 pub live bed = @stroke?.bed else @settled
 pub live is_pumping = @stroke is not none
 pub live has_sand = @is_pumping or @settled != @untouched
+pub live has_unfinished_land = @has_sand and not @is_docked
 pub live can_undo = @is_pumping or @history.can_undo()
 pub live can_redo = @history.can_redo()
 
@@ -117,7 +118,7 @@ task shut_when_left {
 }
 
 task guard_unfinished_land {
-  run while @has_sand and not @is_docked
+  run while @has_unfinished_land
 
   await router.ask_before_leaving("Leave your land unfinished?")
 }

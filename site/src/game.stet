@@ -1,4 +1,5 @@
 // The job in hand, and the voyage that it's a leg of, if any.
+import browser
 import router
 import ./dredger
 import ./journal
@@ -101,6 +102,23 @@ pub fn sail_on() {
   @passage = Passage { ..current, stage: journal.book.stage(current.number) }
   if leg_order() is some(next) { @order = next }
   clear_water()
+  window.scroll_to(0, 0)
+}
+
+pub fn embark(number: VoyageNumber) {
+  if @passage?.number != number {
+    @passage = Passage { number, stage: :leg(0) }
+    router.replace("/?voyage={number}")
+  }
+
+  sail_on()
+}
+
+pub fn go_ashore() {
+  @passage = none
+  @order = Order(any_chart(), :crescent)
+  clear_water()
+  router.replace("/")
 }
 
 fn clear_water() {

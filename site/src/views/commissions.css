@@ -3,6 +3,8 @@ hgroup, hgroup p { margin: 0 }
 h2 { margin: 0; font-size: 1.75rem; line-height: 1.15 }
 h2 span { font-size: 0.8em; font-weight: 400 }
 
+.offers { display: flex; flex: none; gap: 0.75rem }
+.today { height: auto; font-weight: 600 }
 .choices { display: flex; flex: none; gap: 0.3rem }
 
 .choices button {
@@ -20,8 +22,8 @@ h2 span { font-size: 0.8em; font-weight: 400 }
 
 .choices button:hover { border-color: currentColor }
 .choices button[aria-pressed="true"] { border-color: var(--sea); background: var(--sea); color: var(--sand) }
-svg { flex: none; width: 1.6rem; height: 1.6rem }
-path { fill: none; stroke: currentColor; stroke-width: 3.4; stroke-linecap: round; stroke-linejoin: round }
+.emblem { flex: none; width: 1.6rem; height: 1.6rem }
+.emblem path { fill: none; stroke: currentColor; stroke-width: 3.4; stroke-linecap: round; stroke-linejoin: round }
 
 .earned {
   position: absolute;
@@ -39,7 +41,14 @@ path { fill: none; stroke: currentColor; stroke-width: 3.4; stroke-linecap: roun
 .met { color: var(--green-ink) }
 .unmet { color: var(--coral-ink) }
 
+@media (max-width: 1000px) {
+  .today { width: 4.6rem; min-height: 0; padding: 0; font-size: 0.85rem; line-height: 1.1; white-space: normal }
+  .today :global(svg) { display: none }
+}
+
 @media (max-width: 760px) {
+  .offers { gap: 0.3rem }
+  .choices { flex: 1; gap: 0.2rem }
   .briefing { flex-direction: column-reverse; align-items: stretch; margin-block: 0.5rem }
   h2 { font-size: 1.25rem }
   .terms { column-gap: 0.6rem; font-size: 0.82rem }

@@ -1,6 +1,7 @@
 // The commission in hand, its terms, and the others that can be taken up.
 import icons { Icon }
 import ../game
+import ../gangway
 import ../journal
 import ../rules/commission { Commission }
 import ../rules/score { Seal }
@@ -13,8 +14,13 @@ pub view Briefing() {
       <p>{words.brief(game.order.commission)}</p>
     </hgroup>
     if game.passage is none {
-      <div class="choices" role="group" aria-label="Commissions">
-        for commission in Commission.all { <Choice commission={commission}/> }
+      <div class="offers">
+        <div class="choices" role="group" aria-label="Commissions">
+          for commission in Commission.all { <Choice commission={commission}/> }
+        </div>
+        <button class="today" on.click={await gangway.open_todays_voyage()}>
+          <Icon name={icons.sailboat}/>"Today's voyage"
+        </button>
       </div>
     }
   </div>
@@ -49,7 +55,7 @@ view Choice(commission: Commission) {
 
 // The seal goes on the corner of whatever this is in.
 pub view Emblem(commission: Commission, seal: Seal?) {
-  <svg viewBox="0 0 24 24" aria-hidden="true"><path d={emblem(commission)}/></svg>
+  <svg class="emblem" viewBox="0 0 24 24" aria-hidden="true"><path d={emblem(commission)}/></svg>
   if seal is some(earned) { <span class="earned seal-{earned.name}"></span> }
 }
 

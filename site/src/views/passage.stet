@@ -1,5 +1,7 @@
 // How the voyage stands while a leg is played.
+import icons { Icon }
 import ../game
+import ../gangway
 import ../rules/voyage { LegIndex, VoyageNumber, commission_of, leg_count, total_of }
 import ../words
 import ./commissions { Emblem }
@@ -21,6 +23,9 @@ pub view PassageBar(number: VoyageNumber, index: LegIndex) {
       }
     </ol>
     <p class="tally"><strong>{words.points(total_of(game.legs_shown))}</strong></p>
+    <button class="ghost" aria-label="Leave the voyage" on.click={await gangway.leave_voyage()}>
+      <Icon name={icons.log_out}/>"Leave"
+    </button>
   </section>
 }
 

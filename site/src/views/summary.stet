@@ -1,4 +1,5 @@
 // A complete voyage.
+import ../gangway
 import ../rules/voyage { Voyage }
 import ../words
 
@@ -8,4 +9,5 @@ pub view Summary(done: Voyage) {
     if done.rank() is some(rank) { <h2>{rank.title}</h2> }
     <p>{words.points(done.total())}</p>
   </hgroup>
+  <button class="ghost" on.click={await gangway.leave_voyage()}>"Leave the voyage"</button>
 }

@@ -1,0 +1,42 @@
+// The ways into a voyage, and out of one.
+import locale
+import widgets/dialog
+import ./dredger
+import ./game
+import ./journal
+import ./rules/voyage { VoyageNumber, voyage_on }
+
+// Returns false if the player would rather stay with their land.
+pub fn open_voyage(number: VoyageNumber) -> Bool {
+  if is_in_hand(number) { return true }
+  if not await may_discard() { return false }
+  game.embark(number)
+  true
+}
+
+// Whether the harbor already shows where this voyage goes on from.
+fn is_in_hand(number: VoyageNumber) -> Bool {
+  game.passage is some(current)
+    and current.number == number
+    and current.stage == journal.book.stage(number)
+}
+
+// The page may have been open since yesterday, so the date is read at each call.
+pub fn open_todays_voyage() {
+  today = locale.local_date(Clock.now()) else panic("this device's time zone isn't known")
+  _ = await open_voyage(voyage_on(today))
+}
+
+pub fn leave_voyage() {
+  if await may_discard() { game.go_ashore() }
+}
+
+pub fn may_discard() -> Bool {
+  if not dredger.has_unfinished_land { return true }
+  await dialog.confirm(
+    "Discard your unfinished land?",
+    detail: "It hasn't been scored, and won't be kept.",
+    accept: "Discard it",
+    is_destructive: true,
+  )
+}
