@@ -1,6 +1,7 @@
 // The ways into a voyage, and out of one.
 import locale
 import widgets/dialog
+import widgets/toasts
 import ./dredger
 import ./game
 import ./journal
@@ -24,7 +25,15 @@ fn is_in_hand(number: VoyageNumber) -> Bool {
 // The page may have been open since yesterday, so the date is read at each call.
 pub fn open_todays_voyage() {
   today = locale.local_date(Clock.now()) else panic("this device's time zone isn't known")
-  _ = await open_voyage(voyage_on(today))
+  number = voyage_on(today)
+  if is_in_hand(number) { return toasts.show("This is today's voyage. There's a new one tomorrow.") }
+  _ = await open_voyage(number)
+}
+
+pub fn open_another_voyage() {
+  unbegun = journal.book.unbegun()
+  if unbegun.is_empty() { return toasts.show("You've begun every voyage that there is.") }
+  _ = await open_voyage(unbegun[Random.below(unbegun.size)])
 }
 
 pub fn leave_voyage() {

@@ -3,7 +3,7 @@ import ./rules/commission { Commission, Term }
 import ./rules/logbook { Standing }
 import ./rules/score { Score, Seal }
 import ./rules/survey { Survey }
-import ./rules/voyage { points_for }
+import ./rules/voyage { Rank, points_for }
 
 pub table brief(commission: Commission) -> Str {
   :crescent     => "The fleet needs shelter. Curl one island round a deep bay."
@@ -98,6 +98,18 @@ pub fn earnings(standing: Standing, score: Score) -> Text {
     :out_of_turn => "This earns no points. The voyage goes on at its first unscored leg."
   }
 }
+
+pub fn promotion(rank: Rank) -> Text {
+  next = Rank.all.last_where(other => other.from > rank.from) else return "There's no higher rank."
+  "{next.title} takes {points(next.from)}."
+}
+
+expect Rank.all.map(rank => promotion(rank)) == [
+  "There's no higher rank.",
+  "Admiral takes 576 points.",
+  "Captain takes 528 points.",
+  "Mate takes 456 points.",
+]
 
 expect headline(Score { model_area: 2000, built_area: 2000 }) == "Just as big!"
 expect headline(Score { model_area: 2000, built_area: 1999 }) == "0.1% short"

@@ -3,7 +3,7 @@ import json { Json }
 import ./commission { Commission }
 import ./order { ChartNumber }
 import ./score { Score, Seal }
-import ./voyage { Leg, LegIndex, Voyage, VoyageNumber, chart_of }
+import ./voyage { Leg, LegIndex, Voyage, VoyageNumber, chart_of, voyage_count }
 
 // `sketch` is the coast as an SVG path.
 pub data Entry {
@@ -160,6 +160,18 @@ pub fn Logbook.voyage(self, number: VoyageNumber) -> read Voyage? {
 pub fn Logbook.legs_of(self, number: VoyageNumber) -> [Leg] {
   begun = @voyage(number) else return []
   begun.legs
+}
+
+pub fn Logbook.unbegun(self) -> List<VoyageNumber> {
+  claim every number: VoyageNumber { result.has(number) == (@voyage(number) is none) }
+
+  begun = Set.of(@voyages.map(other => other.number))
+  var numbers = List<VoyageNumber>()
+  for number in 1..=voyage_count {
+    if not begun.has(number) { numbers.push(number) }
+  }
+
+  numbers
 }
 
 pub type Stage = leg(LegIndex) | summary(Voyage)

@@ -170,3 +170,8 @@ test "a leg whose entry is lost keeps its points, and its chart has still had it
   expect book.entries.size == 2 and book.voyages == whole.voyages
   expect not book.add(entry(1, :ring, 1000))
 }
+
+test "the voyages that haven't been begun are all the rest" {
+  rest = three_begun().unbegun()
+  expect rest.size == 166_663 and rest.first() == 4 and rest.last() == 166_666
+}

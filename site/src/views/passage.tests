@@ -47,7 +47,10 @@ test "six legs in order make a total and a rank, and each is logged like any gam
     tab.click(if leg < 6 { "Next leg" } else { "See the summary" })
   }
 
-  expect tab.is_visible("423 points") and tab.is_visible("Deckhand")
+  expect tab.texts(css(".banner h2, .total")) == ["Deckhand", "423 points of 600"]
+  sketches = List.filled_by(6, i => tab.attribute(css(".leg:nth-child({i + 1}) .built .land"), "d"))
+  expect sketches.map(path => path?.bytes.count(letter => letter == 'M') else 0)
+    == [1, 2, 3, 1, 3, 2]
   tab.click("Logbook")
   expect tab.texts(css("tbody td:nth-child(7)")).reversed()
     == ["0.0%", "+1.8%", "+3.2%", "−12.6%", "−20.0%", "+51.3%"]
@@ -79,7 +82,8 @@ test "a leg whose chart was played freely is practice, though its entry was stru
   }
 
   tab.click("See the summary")
-  expect tab.is_visible("327 points")
+  expect tab.texts(css(".total")) == ["327 points of 600"]
+  expect tab.texts(css(".leg .account"))[1] == "2. Ring 1.8% over Gold seal 0 points, as practice"
   tab.click("Logbook")
   expect tab.count(css("tbody .shape")) == 5
 }

@@ -1,13 +1,93 @@
-// A complete voyage.
+// A complete voyage: its rank, and how each leg went.
+import icons { Icon }
 import ../gangway
-import ../rules/voyage { Voyage }
+import ../rules/contours { coast_sketch }
+import ../rules/grid { columns, rows }
+import ../rules/order { Order }
+import ../rules/voyage {
+  Leg, LegIndex, Rank, Voyage, VoyageNumber, chart_of, commission_of, full_points, leg_count,
+}
 import ../words
 
 pub view Summary(done: Voyage) {
-  <hgroup class="summary">
-    <p>"Voyage {done.number.with_commas()}"</p>
-    if done.rank() is some(rank) { <h2>{rank.title}</h2> }
-    <p>{words.points(done.total())}</p>
-  </hgroup>
-  <button class="ghost" on.click={await gangway.leave_voyage()}>"Leave the voyage"</button>
+  <div class="summary">
+    <Banner done={done}/>
+    <ol class="legs">
+      for index, leg in done.legs key index {
+        <LegCard number={done.number} index={index} leg={leg}/>
+      }
+    </ol>
+    <div class="offers">
+      <button on.click={await gangway.open_another_voyage()}>
+        <Icon name={icons.shuffle}/>"Another voyage"
+      </button>
+      <button class="ghost" on.click={await gangway.open_todays_voyage()}>
+        <Icon name={icons.sailboat}/>"Today's voyage"
+      </button>
+      <button class="ghost" on.click={await gangway.leave_voyage()}>
+        <Icon name={icons.log_out}/>"Leave the voyage"
+      </button>
+    </div>
+  </div>
+}
+
+table stripes(rank: Rank) -> Int {
+  :deckhand => 1
+  :mate     => 2
+  :captain  => 3
+  :admiral  => 4
+}
+
+view Banner(done: Voyage) {
+  rank = done.rank() else return
+
+  <header class="banner" tabindex="-1" autofocus>
+    <div class="insignia" aria-hidden="true">
+      <Icon name={icons.anchor}/>
+      for stripe in 0..stripes(rank) { <span></span> }
+    </div>
+    <hgroup>
+      <p>"Voyage {done.number.with_commas()}"</p>
+      <h2>{rank.title}</h2>
+    </hgroup>
+    <div class="score">
+      <p class="total">
+        <strong>{words.points(done.total())}</strong> " of {leg_count * full_points}"
+      </p>
+      <p>{words.promotion(rank)}</p>
+    </div>
+  </header>
+}
+
+view LegCard(number: VoyageNumber, index: LegIndex, leg: Leg) {
+  live commission = commission_of(number, index)
+  live model = coast_sketch(Order(chart_of(number, index), @commission).model)
+
+  <li class="leg">
+    <div class="pair">
+      <Island class="model" name="The model" sketch={@model}/>
+      <Island class="built" name="Your land" sketch={leg.sketch}/>
+    </div>
+    <div class="account">
+      <h3>"{index + 1}. {@commission.title}"</h3>
+      <p class="miss">{words.headline(leg.score)}</p>
+      <p class="seal seal-{leg.score.seal()?.name else "none"}">
+        {leg.score.seal()?.title else "No seal"}
+      </p>
+      <p class="points">
+        {words.points(leg.points())}
+        if leg.is_practice { <small>", as practice"</small> }
+      </p>
+    </div>
+  </li>
+}
+
+// Each shows a whole chart, and both coasts are sketched alike, so the two can be compared.
+view Island(name: Str, sketch: Str, ...svg) {
+  <svg viewBox="0 0 {columns} {rows}" role="img" aria-label={name} ...>
+    <path class="shelf" d={sketch}/>
+    <path class="shallows" d={sketch}/>
+    <path class="land" d={sketch}/>
+    <text x="4" y={rows - 4}>{name}</text>
+  </svg>
 }
