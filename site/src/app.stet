@@ -64,7 +64,7 @@ view Page() {
       <tabs.Panel id="screens">
         match @screen {
           :harbor => <Harbor/>
-          :logbook => <LogbookPage/>
+          :logbook => <LogbookPage on.open={if await gangway.open_voyage(value) { show(:harbor) }}/>
         }
       </tabs.Panel>
     </main>

@@ -10,7 +10,7 @@ import ./rules/logbook { Entry, Stage, Standing }
 import ./rules/order { ChartNumber, Order, chart_count }
 import ./rules/pour { Pour }
 import ./rules/score { Score }
-import ./rules/voyage { Leg, LegIndex, VoyageNumber, chart_of, commission_of }
+import ./rules/voyage { Leg, LegIndex, Voyage, VoyageNumber, chart_of, commission_of }
 
 const pour_ms = 4000.0
 
@@ -60,6 +60,12 @@ pub live legs_shown: List<Leg> = match @leg {
   }
   none => []
 }
+
+// The logbook can be read during a pour, so it holds that leg back too.
+pub live voyages_shown: List<Voyage> = journal.book.voyages.filter_map(begun => {
+  if not @is_pouring or @passage?.number != begun.number { return some(begun) }
+  if @legs_shown.is_empty() { none } else { some(Voyage { ..begun, legs: @legs_shown }) }
+})
 
 tested claim if @leg is some((number, index)) {
   @order.number == chart_of(number, index) and @order.commission == commission_of(number, index)

@@ -1,13 +1,16 @@
 // The logbook's screen.
+import ../game
 import ../journal
 import ../rules/findings { Trial, findings }
 import ../rules/score { Score, mean_miss }
+import ../rules/voyage { VoyageNumber }
 import ../words
 import ./entries { Entries }
 import ./habits { Habits }
 import ./plot { Plot }
+import ./voyages { Voyages }
 
-pub view LogbookPage() {
+pub view LogbookPage(on.open: VoyageNumber) {
   live trials = journal.book.entries.map(entry => Trial.of(entry))
   live found = findings(@trials)
 
@@ -17,17 +20,20 @@ pub view LogbookPage() {
         "Your saved logbook is damaged. What can't be read has been left out."
       </p>
     }
-    if @trials.is_empty() {
+    if not @trials.is_empty() {
+      <Summary scores={journal.book.entries.map(entry => entry.score)}/>
+    } else if game.voyages_shown.is_empty() {
       <p class="empty">
         "Nothing is logged yet. Finish a commission, and it will be entered here."
       </p>
-    } else {
-      <Summary scores={journal.book.entries.map(entry => entry.score)}/>
     }
     <div class="findings">
       <Habits found={@found}/>
       <Plot found={@found}/>
     </div>
+    if not game.voyages_shown.is_empty() {
+      <div class="voyages"><Voyages voyages={game.voyages_shown} on.open={on.open(value)}/></div>
+    }
     if not @trials.is_empty() { <div><Entries entries={journal.book.entries}/></div> }
   </div>
 }

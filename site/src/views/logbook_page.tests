@@ -60,7 +60,7 @@ const one_of_each = `{"entries":[`
 test "an older logbook opens whole, and each finding is given as a range" {
   tab = open_logbook([])
   tab.store(:local, "logbook", one_of_each)
-  expect tab.count(css("tbody tr")) == 8 and tab.count(css(".damaged")) == 0
+  expect tab.count(css("tbody tr")) == 8 and tab.count(css(".damaged, .voyages")) == 0
   expect tab.texts(css(".answer"))
     == ["Yes. They make land look larger, so you stop sooner.", "Not that the logbook can tell."]
   expect tab.texts(css(".answer + p")) == [

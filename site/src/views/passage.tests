@@ -54,6 +54,7 @@ test "six legs in order make a total and a rank, and each is logged like any gam
   tab.click("Logbook")
   expect tab.texts(css("tbody td:nth-child(7)")).reversed()
     == ["0.0%", "+1.8%", "+3.2%", "−12.6%", "−20.0%", "+51.3%"]
+  expect tab.texts(css(".voyages tbody tr")) == ["Voyage 1 6 of 6 423 Deckhand Open"]
   expect tab.count(css(".answer")) == 2 and not tab.screen().contains("too soon")
 }
 

@@ -1,0 +1,1 @@
+strong { font: 600 1.05rem var(--font-heading); font-variant-numeric: lining-nums }
