@@ -10,11 +10,11 @@ import ./rules/logbook { Entry, Stage, Standing }
 import ./rules/order { ChartNumber, Order, chart_count }
 import ./rules/pour { Pour }
 import ./rules/score { Score }
-import ./rules/voyage { Leg, LegIndex, Voyage, VoyageNumber, chart_of, commission_of }
+import ./rules/voyage { Leg, LegIndex, Total, Voyage, VoyageNumber, chart_of, commission_of }
 
 const pour_ms = 4000.0
 
-pub data Passage { number: VoyageNumber, stage: Stage }
+pub data Passage { number: VoyageNumber, stage: Stage, to_beat: Total? = none }
 
 // This is none in free play. It stays on its leg even if another tab goes ahead.
 pub var passage: Passage? = linked_passage()
@@ -83,9 +83,12 @@ fn linked_chart() -> ChartNumber? { ChartNumber.of(try router.query("chart")?.to
 fn linked_commission() -> Commission? { Commission.from_name(try router.query("shape")) }
 
 fn linked_passage() -> Passage? {
-  number = try VoyageNumber.of(try router.query("voyage")?.bytes.parse_digits(10))
-  Passage { number, stage: journal.book.stage(number) }
+  number = try VoyageNumber.of(try linked_digits("voyage"))
+  Passage { number, stage: journal.book.stage(number), to_beat: linked_total() }
 }
+
+fn linked_total() -> Total? { Total.of(try linked_digits("beat")) }
+fn linked_digits(name: Str) -> Int? { router.query(name)?.bytes.parse_digits(10) }
 
 fn leg_order() -> Order? {
   (number, index) = try @leg
@@ -111,6 +114,7 @@ pub fn sail_on() {
   window.scroll_to(0, 0)
 }
 
+// A score to beat belongs to its own voyage, and is dropped for any other.
 pub fn embark(number: VoyageNumber) {
   if @passage?.number != number {
     @passage = Passage { number, stage: :leg(0) }

@@ -3,7 +3,7 @@ import ./rules/commission { Commission, Term }
 import ./rules/logbook { Standing }
 import ./rules/score { Score, Seal }
 import ./rules/survey { Survey }
-import ./rules/voyage { Rank, points_for }
+import ./rules/voyage { Rank, Total, points_for }
 
 pub table brief(commission: Commission) -> Str {
   :crescent     => "The fleet needs shelter. Curl one island round a deep bay."
@@ -96,6 +96,15 @@ pub fn earnings(standing: Standing, score: Score) -> Text {
     :chart_was_tried => "This was practice, and earns 0 points."
     :leg_was_scored => "This was practice. The leg keeps the points that it had."
     :out_of_turn => "This earns no points. The voyage goes on at its first unscored leg."
+  }
+}
+
+pub fn outcome(mine: Total, theirs: Total) -> Text {
+  if mine == theirs { return "It's a tie, at {points(mine)} each." }
+  if mine > theirs {
+    "You won by {points(mine - theirs)}. Your friend had {theirs}."
+  } else {
+    "You lost by {points(theirs - mine)}. Your friend won with {theirs}."
   }
 }
 

@@ -13,7 +13,7 @@ import ./toolbar { Toolbar }
 
 pub view Harbor() {
   if game.passage?.stage is some(:summary(done)) {
-    <Summary done={done}/>
+    <Summary done={done} to_beat={game.passage?.to_beat}/>
   } else {
     <Job/>
   }
@@ -68,6 +68,10 @@ view Onward() {
       "Next commission"
       <Icon name={icons.arrow_right}/>
     </button>
-    <Challenge/>
+    <Challenge
+      class="ghost"
+      query="chart={game.order.number}&shape={game.order.commission.name}"
+      subject="this chart and commission"
+    />
   }
 }

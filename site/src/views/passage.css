@@ -3,6 +3,7 @@
 .tally { min-width: 6rem; text-align: end }
 strong { font: 600 1.25rem / 1.2 var(--font-heading); font-variant-numeric: lining-nums }
 span { font-size: 0.85rem; color: var(--muted-foreground) }
+.dare { color: var(--coral-ink); font-weight: 600 }
 
 .route { display: flex; flex: 1; gap: 0.4rem; margin: 0; padding: 0; list-style: none }
 

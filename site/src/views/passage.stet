@@ -22,7 +22,10 @@ pub view PassageBar(number: VoyageNumber, index: LegIndex) {
         </li>
       }
     </ol>
-    <p class="tally"><strong>{words.points(total_of(game.legs_shown))}</strong></p>
+    <p class="tally">
+      <strong>{words.points(total_of(game.legs_shown))}</strong>
+      if game.passage?.to_beat is some(total) { " " <span class="dare">"{total} to beat"</span> }
+    </p>
     <button class="ghost" aria-label="Leave the voyage" on.click={await gangway.leave_voyage()}>
       <Icon name={icons.log_out}/>"Leave"
     </button>

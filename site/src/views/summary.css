@@ -21,6 +21,15 @@ h2 { font-size: 3rem; line-height: 1 }
 .score { margin-inline-start: auto; text-align: end }
 .total strong { color: #fdf4da; font-size: 2rem; font-style: normal; line-height: 1.1 }
 
+.banner .dare {
+  flex-basis: 100%;
+  padding-top: 0.4rem;
+  border-top: 1px solid rgb(238 214 156 / 0.3);
+  color: inherit;
+  font-size: 1.25em;
+  text-align: center;
+}
+
 .insignia {
   display: grid;
   align-content: center;

@@ -5,19 +5,25 @@ import ../rules/contours { coast_sketch }
 import ../rules/grid { columns, rows }
 import ../rules/order { Order }
 import ../rules/voyage {
-  Leg, LegIndex, Rank, Voyage, VoyageNumber, chart_of, commission_of, full_points, leg_count,
+  Leg, LegIndex, Rank, Total, Voyage, VoyageNumber, chart_of, commission_of, full_points, leg_count,
 }
 import ../words
+import ./challenge { Challenge }
 
-pub view Summary(done: Voyage) {
+pub view Summary(done: Voyage, to_beat: Total?) {
   <div class="summary">
-    <Banner done={done}/>
+    <Banner done={done} to_beat={to_beat}/>
     <ol class="legs">
       for index, leg in done.legs key index {
         <LegCard number={done.number} index={index} leg={leg}/>
       }
     </ol>
     <div class="offers">
+      <Challenge
+        class="primary"
+        query="voyage={done.number}&beat={done.total()}"
+        subject="this voyage, with your total to beat"
+      />
       <button on.click={await gangway.open_another_voyage()}>
         <Icon name={icons.shuffle}/>"Another voyage"
       </button>
@@ -38,7 +44,7 @@ table stripes(rank: Rank) -> Int {
   :admiral  => 4
 }
 
-view Banner(done: Voyage) {
+view Banner(done: Voyage, to_beat: Total?) {
   rank = done.rank() else return
 
   <header class="banner" tabindex="-1" autofocus>
@@ -56,6 +62,7 @@ view Banner(done: Voyage) {
       </p>
       <p>{words.promotion(rank)}</p>
     </div>
+    if to_beat is some(theirs) { <p class="dare">{words.outcome(done.total(), theirs)}</p> }
   </header>
 }
 
