@@ -26,13 +26,19 @@ fn is_in_hand(number: VoyageNumber) -> Bool {
 pub fn open_todays_voyage() {
   today = locale.local_date(Clock.now()) else panic("this device's time zone isn't known")
   number = voyage_on(today)
-  if is_in_hand(number) { return toasts.show("This is today's voyage. There's a new one tomorrow.") }
+  if is_in_hand(number) {
+    return toasts.show("This is today's voyage. There's a new one tomorrow.")
+  }
+
   _ = await open_voyage(number)
 }
 
 pub fn open_another_voyage() {
   unbegun = journal.book.unbegun()
-  if unbegun.is_empty() { return toasts.show("You've begun every voyage that there is.") }
+  if unbegun.is_empty() {
+    return toasts.show("You've begun every voyage that there is.")
+  }
+
   _ = await open_voyage(unbegun[Random.below(unbegun.size)])
 }
 
@@ -41,6 +47,8 @@ pub fn leave_voyage() {
 }
 
 pub fn may_discard() -> Bool {
+  claim if succeeds and result and old dredger.has_unfinished_land { dialog.confirm returned true }
+
   if not dredger.has_unfinished_land { return true }
   await dialog.confirm(
     "Discard your unfinished land?",

@@ -153,11 +153,16 @@ pub fn Logbook.best_seal(self, commission: Commission) -> Seal? {
 
 // This is none until the voyage has been begun.
 pub fn Logbook.voyage(self, number: VoyageNumber) -> read Voyage? {
+  claim (result is none) == every begun in @voyages { begun.number != number }
+  claim every begun in @voyages { begun.number != number or result == begun }
+
   @voyages.first_where(begun => begun.number == number)
 }
 
 // Those that have been scored.
 pub fn Logbook.legs_of(self, number: VoyageNumber) -> [Leg] {
+  claim if @voyage(number) is some(begun) { result == begun.legs } else { result.is_empty() }
+
   begun = @voyage(number) else return []
   begun.legs
 }
