@@ -115,3 +115,8 @@ test "random steps break nothing" {
   set_time_limit(120s)
   open_game().run_random_steps(30)
 }
+
+test "nor do they in a voyage" {
+  set_time_limit(120s)
+  open_game("/?voyage=1&beat=400").run_random_steps(30)
+}

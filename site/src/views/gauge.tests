@@ -10,8 +10,8 @@ with test_tabs
 // could draw with. Add any other that it comes to use.
 const attributes = [
   "class", "style", "id", "role", "hidden", "disabled", "tabindex", "title", "value", "src",
-  "data-tip", "aria-label", "aria-pressed", "aria-selected", "aria-disabled", "width", "height",
-  "d", "r", "fill", "stroke", "opacity", "transform",
+  "data-tip", "aria-label", "aria-pressed", "aria-selected", "aria-disabled", "aria-current",
+  "width", "height", "d", "r", "fill", "stroke", "opacity", "transform",
 ]
 
 // The element's attributes, and those of all that's inside it.
@@ -89,4 +89,29 @@ test "the model's chart stays as it is when the land is too much, just right or 
   before = pixels(tab, "#model")
   sweep(tab, arc(45.0))
   expect pixels(tab, "#model") == before
+}
+
+// The words leave out the voyage's number and its chart's.
+fn look_at_first_leg(voyage: Int) -> (Look, Text) {
+  tab = open_game("/?voyage={voyage}&beat=400")
+  sweep(tab, arc(45.0))
+  tab.click("Finish")
+  expect tab.count(css(".refusal")) == 1
+
+  // There's nowhere for a later leg's model to be drawn.
+  expect tab.count(css("canvas, img")) == 3
+  (look, words) = (Look.of(tab), tab.texts(css("body")).join(""))
+  tab.close()
+  (look, words.replace("Voyage {voyage}", "").replace("Chart {6 * voyage - 5}", ""))
+}
+
+// These two voyages have the same six commissions.
+test "until a leg is scored, it looks and reads the same for any voyage's models" {
+  set_time_limit(300s)
+  expect [1, 289].map(chart => area(Order(chart, :crescent).model_land)) == [4000, 2087]
+  ((look, words), (other_look, other_words)) = (look_at_first_leg(1), look_at_first_leg(49))
+  expect look.markup.any(line => line.contains("aria-current=step")) and words == other_words
+  expect look.markup == other_look.markup
+  expect look.water == other_look.water
+  expect look.ship == other_look.ship
 }

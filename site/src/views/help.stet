@@ -18,7 +18,7 @@ pub view Help() {
         <button on.click={@is_open = false}>"Close"</button>
       </div>
       <div class="halves">
-        <div><Rules/></div>
+        <div><Rules/><Voyages/></div>
         <div>
           <p>
             "With a keyboard, tab to your water, aim with the arrows, and hold Space to run the jet."
@@ -44,4 +44,12 @@ view Rules() {
     <li>"No puddles: each lagoon is at least a twelfth the size of your land."</li>
     <li>"Come within 12% for a bronze seal, 6% for silver and 2% for gold."</li>
   </ul>
+}
+
+view Voyages() {
+  <p>
+    "A voyage is six commissions, the same for everyone, and there's a new one each day. Your first "
+    "try at a leg earns 100 points, less 2 for each 1% that you miss by. A total of 456 makes you "
+    "Mate, 528 Captain and 576 Admiral."
+  </p>
 }

@@ -1,4 +1,4 @@
-.passage { display: flex; align-items: center; gap: 0.4rem 1.25rem; margin-top: 0.75rem }
+.passage { container-type: inline-size; display: flex; align-items: center; gap: 0.4rem 1.25rem; margin-top: 0.75rem }
 .bearing, .tally { display: grid; margin: 0; white-space: nowrap; line-height: 1.2 }
 .tally { min-width: 6rem; text-align: end }
 strong { font: 600 1.25rem / 1.2 var(--font-heading); font-variant-numeric: lining-nums }
@@ -21,15 +21,15 @@ span { font-size: 0.85rem; color: var(--muted-foreground) }
   color: var(--muted-foreground);
   font-size: 0.85rem;
   line-height: 1.1;
-  white-space: nowrap;
+  text-align: center;
 }
 
 .route .done { border-style: solid; background: var(--card); color: var(--foreground) }
 .route [aria-current] { border: 1px solid var(--sea); background: var(--sea); color: var(--sand) }
 .warning { margin: 0 0 0.6rem }
 
-@media (max-width: 1150px) {
-  .route li { flex-direction: column; padding-block: 0.2rem; font-size: 0.75rem }
+@container (max-width: 72rem) {
+  .route li { flex-direction: column; justify-content: start; padding-block: 0.2rem; font-size: 0.75rem }
 }
 
 @media (max-width: 760px) {

@@ -157,3 +157,16 @@ test "a voyage goes on when nothing can be saved" {
 
   expect bearing(tab) == "Voyage 1 Leg 3 of 6, 196 points"
 }
+
+test "the widest voyage fits any window, and so does the offer of today's" {
+  set_time_limit(120s)
+  tab = open_game(each("/?voyage=166664&beat=600", "/?chart=3&shape=compass_rose"))
+  for (width, height) in [
+    (1921, 1080), (1366, 650), (1160, 900), (770, 1100), (390, 844), (320, 640),
+  ] {
+    tab.resize(width, height)
+    expect not tab.overflows_horizontally(css("html, .desk, .passage, .briefing"))
+    boxes = tab.bounding_boxes(css(".bearing, .route li, .tally, .passage button, .offers button"))
+    expect boxes.all(box => boxes.count(other => box.overlaps(other)) == 1)
+  }
+}
