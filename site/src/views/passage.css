@@ -1,4 +1,5 @@
 .passage { container-type: inline-size; display: flex; align-items: center; gap: 0.4rem 1.25rem; margin-top: 0.75rem }
+button { padding-inline: 0.3rem }
 .bearing, .tally { display: grid; margin: 0; white-space: nowrap; line-height: 1.2 }
 .tally { min-width: 6rem; text-align: end }
 strong { font: 600 1.25rem / 1.2 var(--font-heading); font-variant-numeric: lining-nums }

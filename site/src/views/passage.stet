@@ -8,6 +8,10 @@ import ./commissions { Emblem }
 
 pub view PassageBar(number: VoyageNumber, index: LegIndex) {
   <section class="passage" aria-label="Voyage">
+    // This is at the far end from "Today's voyage", so that a double click doesn't go in and out.
+    <button class="ghost" aria-label="Leave the voyage" on.click={await gangway.leave_voyage()}>
+      <Icon name={icons.arrow_left}/>"Leave"
+    </button>
     <p class="bearing">
       <strong>"Voyage {number.with_commas()}"</strong> " "
       <span>"Leg {index + 1} of {leg_count}"</span>
@@ -26,9 +30,6 @@ pub view PassageBar(number: VoyageNumber, index: LegIndex) {
       <strong>{words.points(total_of(game.legs_shown))}</strong>
       if game.passage?.to_beat is some(total) { " " <span class="dare">"{total} to beat"</span> }
     </p>
-    <button class="ghost" aria-label="Leave the voyage" on.click={await gangway.leave_voyage()}>
-      <Icon name={icons.log_out}/>"Leave"
-    </button>
   </section>
 }
 

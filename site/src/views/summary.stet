@@ -31,7 +31,7 @@ pub view Summary(done: Voyage, to_beat: Total?) {
         <Icon name={icons.sailboat}/>"Today's voyage"
       </button>
       <button class="ghost" on.click={await gangway.leave_voyage()}>
-        <Icon name={icons.log_out}/>"Leave the voyage"
+        <Icon name={icons.arrow_left}/>"Leave the voyage"
       </button>
     </div>
   </div>

@@ -3,12 +3,13 @@ import fields
 import extra/data_table { column }
 import ../rules/voyage { Voyage, VoyageNumber, leg_count }
 
-pub data Line { number: VoyageNumber, legs: Int, points: Int, rank: Text }
+pub data Line { number: VoyageNumber, name: Text, legs: Int, points: Int, rank: Text }
 pub Line is fields.Fields
 
 fn Line.of(begun: Voyage) -> Line {
   Line {
     number: begun.number,
+    name: "Voyage {begun.number.with_commas()}",
     legs: begun.legs.size,
     points: begun.total(),
     rank: begun.rank()?.title else "",
@@ -18,18 +19,18 @@ fn Line.of(begun: Voyage) -> Line {
 pub view Voyages(voyages: List<Voyage>, on.open: VoyageNumber) {
   live lines = voyages.map(begun => Line.of(begun)).reversed()
   live columns = [
-    column("number", "Voyage"),
+    column("name", "Voyage", sortable: false),
     column("legs", "Legs done"),
     column("points", "Points"),
     column("rank", "Rank", sortable: false),
-    data_table.actions_column("Open"),
+    data_table.actions_column("Open", width: 88),
   ]
   live table = data_table.table(@lines, line => "{line.number}", @columns)
 
   <data_table.Table table={@table} label="Voyages">
     view cell(line, field) {
       match field {
-        "number" => <strong>"Voyage {line.number.with_commas()}"</strong>
+        "name" => <strong>{line.name}</strong>
         "legs" => "{line.legs} of {leg_count}"
         "actions" => <button
           class="small"

@@ -17,6 +17,7 @@ test "the voyages are listed last begun first, and each opens where it goes on f
   tab.click("Logbook")
   expect listed(tab)
     == ["Voyage 9 3 of 6 289", "Voyage 1 2 of 6 196", "Voyage 5 6 of 6 423 Deckhand"]
+  expect not tab.overflows_horizontally(css(".voyages td"))
 
   tab.click("Open voyage 1")
   expect bearing(tab) == "Voyage 1 Leg 3 of 6, 196 points" and tab.address() == "/?voyage=1"
