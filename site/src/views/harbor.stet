@@ -13,7 +13,7 @@ import ./toolbar { Toolbar }
 
 pub view Harbor() {
   if game.passage?.stage is some(:summary(done)) {
-    <Summary done={done} to_beat={game.passage?.to_beat}/>
+    <Summary key={done.number} done={done} to_beat={game.passage?.to_beat}/>
   } else {
     <Job/>
   }

@@ -11,11 +11,23 @@ import ../words
 import ./challenge { Challenge }
 
 pub view Summary(done: Voyage, to_beat: Total?) {
+  var models = List<Text>()
+
+  // A model takes a tenth of a second to make, so they come one at a time, after the rank.
+  task sketch_models {
+    for index in 0..leg_count {
+      await next_draw()
+      _ = await Window.next_frame()
+      order = Order(chart_of(done.number, index), commission_of(done.number, index))
+      @models.push(coast_sketch(order.model))
+    }
+  }
+
   <div class="summary">
     <Banner done={done} to_beat={to_beat}/>
     <ol class="legs">
       for index, leg in done.legs key index {
-        <LegCard number={done.number} index={index} leg={leg}/>
+        <LegCard number={done.number} index={index} leg={leg} model={@models.get(index) else ""}/>
       }
     </ol>
     <div class="offers">
@@ -66,17 +78,14 @@ view Banner(done: Voyage, to_beat: Total?) {
   </header>
 }
 
-view LegCard(number: VoyageNumber, index: LegIndex, leg: Leg) {
-  live commission = commission_of(number, index)
-  live model = coast_sketch(Order(chart_of(number, index), @commission).model)
-
+view LegCard(number: VoyageNumber, index: LegIndex, leg: Leg, model: Str) {
   <li class="leg">
     <div class="pair">
-      <Island class="model" name="The model" sketch={@model}/>
+      <Island class="model" name="The model" sketch={model}/>
       <Island class="built" name="Your land" sketch={leg.sketch}/>
     </div>
     <div class="account">
-      <h3>"{index + 1}. {@commission.title}"</h3>
+      <h3>"{index + 1}. {commission_of(number, index).title}"</h3>
       <p class="miss">{words.headline(leg.score)}</p>
       <p class="seal seal-{leg.score.seal()?.name else "none"}">
         {leg.score.seal()?.title else "No seal"}

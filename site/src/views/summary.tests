@@ -1,4 +1,4 @@
-import test_tabs { css }
+import test_tabs { css, wait }
 import ../sailing { bearing, lands, logbook_of, open_with }
 
 with test_tabs
@@ -34,6 +34,7 @@ fn area_of(sketch: Str) -> Int {
 test "each leg shows its own model, and all twelve pictures have one scale in any window" {
   set_time_limit(120s)
   tab = open_with(logbook_of([(1, lands)]), "/?voyage=1")
+  wait(2s)
   for i, cells in [4000, 2189, 2318, 4691, 4325, 1851] {
     sketch = tab.attribute(css(".leg:nth-child({i + 1}) .model .land"), "d") else panic("no model")
     expect 100 * (area_of(sketch) - cells).abs() <= 2 * cells
@@ -73,7 +74,11 @@ test "another voyage starts at its first leg, and isn't the same one each time" 
 test "a summary leads on to today's voyage, or says that it's today's, and can be left" {
   set_time_limit(120s)
   tab = open_with(logbook_of([(1, lands), (60, lands)]), "/?voyage=1")
+  wait(2s)
+  first_model = tab.attribute(css(".leg:first-child .model .land"), "d")
   tab.click("Today's voyage")
+  wait(2s)
+  expect tab.attribute(css(".leg:first-child .model .land"), "d") != first_model
   expect tab.texts(css(".banner hgroup p, .toast")) == ["Voyage 60"]
   expect tab.texts(css(".account h3")).first() == "1. Three islets"
   tab.click("Today's voyage")
