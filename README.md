@@ -4,6 +4,8 @@ A game about judging area by eye. The harbor board shows you a ragged island, an
 
 Press and sweep on your water to spray, and choose Dredge to take sand away. With a keyboard, tab to the chart, aim with the arrows and hold Space. The ? button has the other keys. "Dare a friend" copies a link to the same chart.
 
+The page opens on free play. "Today's voyage" is six commissions that are the same for everyone, for points, a rank and a total that you can dare a friend to beat.
+
 It's written in Stet, whose pages are experimental, and it has been tried only in Chromium. It needs Node 22.15 or later, and its page tests need Chromium.
 
     stet run --watch                  # serves the page, and prints its address
@@ -37,9 +39,10 @@ It's written in Stet, whose pages are experimental, and it has been tried only i
 - Today's voyage goes by the player's own calendar, at the moment that it's chosen. 1 January 2027 is voyage 1, and so is any earlier date. Once the numbers run out, in 2483, it stays at the last.
 - `/?voyage=V` opens a voyage at its first unscored leg, or at its summary, and overrides a chart or a shape. A bad number is ignored. Entering or leaving a voyage asks before it discards unfinished land, and leaving starts free play on a new chart. Opening the leg that's already in hand keeps its land.
 - A leg is judged, poured and logged like any game. No model is shown before its leg, and until a leg is scored, nothing tells of the size that it wants.
-- A leg earns 100 points, less 2 for each 1% of its miss as shown, rounded down and never under 0. They appear, in the harbor and in the logbook, once the pour has ended. A complete voyage ranks Admiral from 576, Captain from 528, Mate from 456, and otherwise Deckhand.
+- A leg earns 100 points, less 2 for each 1% of its miss as shown, rounded down and never under 0. They appear, in that tab's harbor and logbook, once the pour has ended. A complete voyage ranks Admiral from 576, Captain from 528, Mate from 456, and otherwise Deckhand.
 - A leg's points come only from the first try at its chart, and once it's scored, nothing that the player does changes them. If the chart has had a score outside the voyage, even one that was struck out, the leg says so beforehand, is practice and earns 0. If two tabs have the same leg, the first to finish counts. The other says that it's practice, and shows that leg's points after its own pour.
-- Striking out a leg's entry leaves its voyage as it was. A voyage is begun when its first leg is scored, and the logbook lists the last begun first. "Another voyage" is a random one that hasn't been begun.
+- Striking out a leg's entry leaves its voyage as it was. A voyage is begun when its first leg is scored, and the logbook lists the last begun first. The summary offers today's voyage and "Another voyage", a random one that hasn't been begun.
+- A voyage and its entries take about 16 KB of the 5 MB that a browser allows, so there's room for some 300. When a save fails the page says so, and the voyage goes on in that tab, unsaved.
 - A damaged voyage is left out, and costs no entry or other voyage. It starts again at its first leg, and the charts that it had scored are practice. If that happens while a later leg is in hand, that leg is logged but earns nothing.
 - The summary's dare links to `?voyage=V&beat=T`, and a leg has no dare of its own. T is ignored unless it's a whole number from 0 to 600. It's kept only in the address, so it outlasts a reload, but not leaving the voyage.
 
@@ -71,27 +74,36 @@ The rules are in site/src/rules. These hold for every call that returns. No proo
 - The average miss lies between the best and the worst that are shown. That it's their mean is only tested.
 - Two games of one commission are judged by the same coast, whatever happened in them. The figures themselves are only tested.
 - A habit is named exactly when it's over 1% and outside its margin. Nothing is measured from under five games, and a lagoon's effect takes at least six, with two of each kind. That an effect is ever measured is only tested, and so is working out its size and margin.
-- Whatever the player does, only a score that the board has just given is logged, an entry is struck out only after a yes, and no other handler or task writes to the browser's storage. These claims are in site/src/app.stet, and trust Stet's experimental model of a page. The rest of an entry is only tested, and so is which one is struck out.
+- Whatever the player does, only a score that the board has just given is logged or scores a leg, an entry is struck out only after a yes, and no other handler or task writes to the browser's storage. These claims are in site/src/app.stet, and trust Stet's experimental model of a page. The rest of an entry is only tested, and so is which one is struck out.
+
+**Voyages**
+
+- Voyage V's legs are charts 6V−5 to 6V, and no two legs share a chart. Their commissions, and which voyage is today's, are only tested.
+- A leg's points follow the rule above exactly. Only an exact match earns 100, a closer land never earns less, and practice earns 0. The ranks follow their limits, and only a complete voyage has one. That a total is the sum of its legs is only tested.
+- A try scores a leg just when that's the voyage's next, and it's practice just when its chart has been logged before, even if it was struck out. So such a try adds no points. It's logged like any game, and changes no other voyage.
+- Nothing that's done to a logbook changes a scored leg, and no voyage is in it twice. That legs are the same once they've been saved and read back is only tested, and so is the voyages' order.
+- The logbook gives a voyage's first unscored leg, or its summary once it has six, and knows exactly which voyages haven't been begun. That the page goes by those answers is only tested.
+- Entering or leaving a voyage discards unfinished land only after a yes. These claims trust Stet's model of a page too, and what counts as unfinished is only tested.
 
 ## What's checked as it runs
 
 - The model itself, handed back unchanged, is always refused. That's proved, but only because each model is checked as it's made, and thrown away if it suits a commission.
-- A saved logbook is checked as it's read. An entry that's damaged or repeats a chart is left out, and so is everything if the text isn't a list of entries. A damaged entry's chart counts as struck out, if its number can be read. That, and that the sound ones are kept, are only tested. The logbook says that it's damaged until the next save, which sets the old text aside in the browser's storage.
+- A saved logbook is checked as it's read. An entry that's damaged or repeats a chart is left out, and so is a voyage that's damaged or repeats a number, and everything if the text has no list of entries. A damaged entry's chart counts as struck out, if its number can be read or it's a scored leg's. That, and that the sound ones are kept, are only tested. The logbook says that it's damaged until the next save, which sets the old text aside in the browser's storage.
 
 ## What's only tested
 
 - That a number keeps its island. Checksums pin every cell of 106 charts, and two charts are compared with what the page draws. If one fails, undo the change: new checksums would break old links.
-- That there's no gauge on the screen. The page's words are compared for land that's too large, just right and too small, and each refusal's at four sizes. For one ring on three charts, the player's canvases and every element's class, style and other listed attributes are compared during a stroke, after it and after a refusal. The model's chart is compared before and after the stroke. Canvases are read along two crossing lines and at every fifth cell, so a small mark between those could be missed.
+- That there's no gauge on the screen. The page's words are compared for land that's too large, just right and too small, and each refusal's at four sizes. For one ring on three charts, the player's canvases and every element's class, style and other listed attributes are compared during a stroke, after it and after a refusal. The model's chart is compared before and after the stroke. Two voyages' first legs are compared after a refusal, in words, attributes and pixels. Canvases are read along two crossing lines and at every fifth cell, so a small mark between those could be missed.
 - Likeness: at its limit, for tracings that are moved, flipped, turned, scaled or given a spit, and at several sizes. It tries every 10°, and then slides and turns the best for as long as that helps, so it can fall a little short of the best fit.
 - Cut-up copies: at their limit, for tracings that are cut, strewn and scaled at random, for round islets on 100 charts, and against a search of every slide of two islands. In a wider trial with two and three islands, the search came within 1% of the best fit on 250 lands of 256, and was 3.6% short at worst. It moves only the five largest islands about, and drops any others into the gaps, so it falls further short on land with more islands than any commission accepts. Of 500 strewn tracings for each count, it caught all in two pieces, 499 in three, 472 in five and about half in eight.
 - The rope round the land, against a slow search.
 - The jet, the length of a coast, and that making a model comes to an end with one ragged island.
 - The logbook's effects and margins, against a regression that was solved separately, a printed table, and simulated players whose habits are known.
-- That a score is that of the two charts in play, and its land is final. The page tests check this after every event.
-- All else that the page does and draws. Its tests read back the terms, the figures, the table, the plot, the charts' pixels and both ends of the pour. They check that the two charts share a scale, and try interrupted strokes, a second finger, two tabs and full storage.
+- That a score is that of the two charts in play, that its land is final, and that a leg is played on its own chart and commission. The page tests check this after every event.
+- All else that the page does and draws. Its tests read back the terms, the figures, the table, the plot, the charts' pixels and both ends of the pour. They check that the two charts share a scale, and try interrupted strokes, a second finger, two tabs and full storage. They sail whole voyages, with dares, in two tabs and past midnight, and check that points wait for the pour and that the summary's pictures share a scale.
 
 ## The code
 
-In site/src, rules/ has no state or views, paint/ draws on canvases, and views/ has the markup. The state is in game.stet, dredger.stet, helm.stet and journal.stet.
+In site/src, rules/ has no state or views, paint/ draws on canvases, and views/ has the markup. The state is in game.stet, dredger.stet, helm.stet and journal.stet, and gangway.stet has the ways into a voyage and out of one.
 
-It uses Stet's look, icons, data table, tabs, dialog, toasts, tooltips, shortcuts and undo. It leaves out extra/zoomable and extra/panes, since zooming or resizing one chart would break the shared scale. There's no part for plots, so the logbook's is plain SVG.
+It uses Stet's look, icons, data table, tabs, dialog, toasts, tooltips, shortcuts and undo. It leaves out extra/zoomable and extra/panes, since zooming or resizing one chart would break the shared scale. There's no part for plots, so the logbook's is plain SVG. The summary's legs are pictures with captions, in a fixed order, so they're a list and not a data table.
