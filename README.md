@@ -1,6 +1,6 @@
 # An Island Just as Big
 
-A game about judging area by eye. The harbor board shows you a ragged island, and wants as much new land in another shape: a crescent, a ring, three islets, or one of five more. You spray it from a dredger, with no gauge. When you finish, the model pours into your outline, and what's left behind or left bare is your shortage or surplus. After six or so commissions, the logbook begins to say whether long coasts or lagoons fool you.
+A game about judging area by eye. The harbor board shows you a ragged island, and wants as much new land in another shape: a crescent, a ring, three islets, or one of six more. You spray it from a dredger, with no gauge. When you finish, the model pours into your outline, and what's left behind or left bare is your shortage or surplus. After six or so commissions, the logbook begins to say whether long coasts or lagoons fool you.
 
 Press and sweep on your water to spray, and choose Dredge to take sand away. With a keyboard, tab to the chart, aim with the arrows and hold Space. The ? button has the other keys. "Dare a friend" copies a link to the same chart.
 
@@ -17,10 +17,11 @@ It's written in Stet, whose pages are experimental, and it has been tried only i
 
 - Area is the exact count of dry cells. Shallows and enclosed water are never land.
 - Both charts are 160 by 120 cells, and are always drawn at the same size.
-- A chart's number always gives the same island, since links and logbooks rely on it. Most charts pass over an island that's too small or would suit a commission, so changing a term can break this, as changing the generator can.
+- A chart's number always gives the same island, since links and logbooks rely on it. Most charts pass over an island that's too small or would suit one of the first eight commissions, so changing one of their terms can break this, as changing the generator can. The Trefoil came later and has no say, so about one model in four has its three deep bays, and a tracing of that is refused only as a copy.
 - There's no gauge. Until the score, nothing that's written, drawn or styled tells of the size that's wanted, and being a copy doesn't depend on size.
 - Shape is checked before size. A refusal shows no area, costs nothing and isn't logged.
-- Shapes are judged by counts of islands, lagoons and deep bays. So a V passes as a crescent, and both lagoons of Two atolls may be in one island.
+- Free play has nine commissions, which go round as Crescent, Ring, Three islets, Serpent, Spectacles, Twins, Two atolls, Trefoil and Compass rose. A Trefoil is one island with no lagoon and exactly three deep bays, and isn't a copy, checked in that order.
+- Shapes are judged by counts of islands, lagoons and deep bays. So a V passes as a crescent, a Y, a T or a clover leaf may pass as a trefoil, and both lagoons of Two atolls may be in one island.
 - Dry cells that meet at a corner are one island, and water can't pass between them. A lagoon is any water that's cut off from the chart's edge, which is always sea. Even one cell counts as an island or a lagoon.
 - No island may be over three times another, and each lagoon has to be at least a twelfth the size of the land. A bay is deep if it's a quarter the size of the land, divided by the number of bays ordered.
 - Land is a copy if over 82% of it lies on the model, once it's been scaled to the same area, and moved, turned or flipped as one piece.
@@ -29,13 +30,13 @@ It's written in Stet, whose pages are experimental, and it has been tried only i
 - Only the first try at a chart is logged. Any later one is practice, even if the entry has been struck out. A logbook that was saved before it remembered such charts doesn't know them, and may log them again.
 - The logbook stays in the browser. Unfinished land isn't saved, so the browser asks before the page is left or reloaded.
 - To inflate an estimate is to make you stop short. You stop when your land looks equal to the model, so whatever makes your own land look larger shows as a shortage. The logbook doesn't weigh the model's coast.
-- The findings go by a fixed coast for each commission, since land that's left too thin has a longer coast for that reason alone. Against a round island of the same area, those are Crescent 2.0×, Ring 2.4×, Three islets 1.9×, Serpent 2.5×, Spectacles 2.8×, Twins 1.6×, Two atolls 3.2× and Compass rose 2.1×. They won't suit every player's drawing. The plot puts each game at its commission's figure, and the table has the game's own coast.
+- The findings go by a fixed coast for each commission, since land that's left too thin has a longer coast for that reason alone. Against a round island of the same area, those are Crescent 2.0×, Ring 2.4×, Three islets 1.9×, Serpent 2.5×, Spectacles 2.8×, Twins 1.6×, Two atolls 3.2×, Trefoil 1.8× and Compass rose 2.1×. They won't suit every player's drawing. The plot puts each game at its commission's figure, and the table has the game's own coast.
 - Effects and margins are those of ordinary least squares on that figure and on having a lagoon, so that neither is blamed for the other. That takes several shapes, and a few games of two whose figures are only 0.1 apart won't do. A habit is named only if it's over 1% and outside its 90% margin of error. So a player with no habit gets a "Yes" to a given question in about one logbook in twenty, and "Just the opposite" as often.
 - A finding gives its effect as a range, from one end of that margin to the other.
 
 **Voyages**
 
-- Voyages are numbered 1 to 166,666. Voyage V has six legs, charts 6V−5 to 6V, played in order. From chart 1 on, their commissions go round as Crescent, Ring, Three islets, Serpent, Spectacles, Twins, Two atolls and Compass rose, and can't be changed. A voyage's number always gives everyone the same six legs.
+- Voyages are numbered 1 to 166,666. Voyage V has six legs, charts 6V−5 to 6V, played in order. From chart 1 on, their commissions go round as Crescent, Ring, Three islets, Serpent, Spectacles, Twins, Two atolls and Compass rose, and can't be changed. A voyage's number always gives everyone the same six legs, so the Trefoil is never one of them.
 - Today's voyage goes by the player's own calendar, at the moment that it's chosen. 1 January 2027 is voyage 1, and so is any earlier date. Once the numbers run out, in 2483, it stays at the last.
 - `/?voyage=V` opens a voyage at its first unscored leg, or at its summary, and overrides a chart or a shape. A bad number is ignored. Entering or leaving a voyage asks before it discards unfinished land, and leaving starts free play on a new chart. Opening the leg that's already in hand keeps its land.
 - A leg is judged, poured and logged like any game. No model is shown before its leg, and until a leg is scored, nothing tells of the size that it wants.
