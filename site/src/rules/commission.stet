@@ -17,6 +17,12 @@ pub table Commission | title: Str     | islands: Int | lagoons: Int | bays: Int?
 
 pub Commission is Json
 
+// Every chart's island and every voyage's legs were chosen by these. Links and logbooks name both
+// by number, so a new commission mustn't be added here.
+pub const first_eight: [Commission; 8] = [
+  :crescent, :ring, :three_islets, :serpent, :spectacles, :twins, :two_atolls, :compass_rose,
+]
+
 pub fn Commission.next(self) -> Commission { Commission.all[(Int(self) + 1) % Commission.all.size] }
 
 // Without `fair_shares` and `wide_lagoons`, a speck would pass for an islet and a pinhole for a

@@ -1,7 +1,7 @@
 // Catches a tracing of the model that's been cut or holed to meet a commission's counts.
 import math
 import vectors { vec2 }
-import ./grid { Mask, Point, cell_under, cells_of, center_of, centroid }
+import ./grid { Mask, Point, area, cell_under, cells_of, center_of, centroid }
 import ./jigsaw { coverage }
 import ./survey { islands_of }
 
@@ -32,8 +32,12 @@ pub fn is_copy(land: Mask, model: Mask) -> Bool {
 // The largest share of `land` that lies on the model, once it's been moved, turned or flipped any
 // way. It's first scaled to the model's area, so the answer says nothing about size.
 pub fn likeness(land: Mask, model: Mask) -> F64 {
+  // Whatever the search might miss, it never misses the model itself.
+  claim if land == model and area(model) > 0 { result == 1.0 }
+
   (cells, model_cells) = (cells_of(land), cells_of(model))
   if cells.is_empty() or model_cells.is_empty() { return 0.0 }
+  if land == model { return 1.0 }
   scale = (F64(model_cells.size) / F64(cells.size)).sqrt()
   (center, model_center) = (centroid(cells), centroid(model_cells))
   upright = cells.map(cell => (center_of(cell) - center) * scale)

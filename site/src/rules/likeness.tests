@@ -8,6 +8,7 @@ fn is_in_letter(x: Int, y: Int) -> Bool {
 test "a tracing is a copy even if it's moved, flipped, turned, shrunk or cut up" {
   model = shape(is_in_letter)
   expect likeness(model, model) == 1.0
+  expect likeness(shape((x, y) => is_in_letter(x - 1, y)), model) == 1.0
   expect is_copy(shape((x, y) => is_in_letter(x - 50, y + 20)), model)
   expect is_copy(shape((x, y) => is_in_letter(150 - x, y)), model)
   expect is_copy(shape((x, y) => is_in_letter(y, 140 - x)), model)

@@ -1,6 +1,6 @@
 // One job from the harbor board: a model to match in area, and a commission for the shape.
 import random
-import ./commission { Commission, Term }
+import ./commission { Commission, Term, first_eight }
 import ./grid { Mask, area }
 import ./jigsaw { coverage }
 import ./likeness { is_copy, likeness }
@@ -20,7 +20,7 @@ pub type Order {
   pub readonly model_land: Mask,
 }
   claim every cell, is_dry in @model_land { is_dry == @model.is_dry(cell) }
-  claim area(@model_land) > 0 and suits_no_commission(@model_land)
+  claim area(@model_land) > 0 and suits_none_of_first_eight(@model_land)
 
 // A number always gives the same model, so that a friend can be sent the same job.
 pub fn Order.new(number: ChartNumber, commission: Commission) -> Order {
@@ -30,7 +30,7 @@ pub fn Order.new(number: ChartNumber, commission: Commission) -> Order {
   loop {
     model = ragged_island(edit rng)
     model_land = model.land()
-    if area(model_land) >= least_area and suits_no_commission(model_land) {
+    if area(model_land) >= least_area and suits_none_of_first_eight(model_land) {
       return Order { number, commission, model, model_land }
     }
   }
@@ -43,9 +43,10 @@ pub fn Order.change_commission(edit self, commission: Commission) {
   @commission = commission
 }
 
-fn suits_no_commission(land: Mask) -> Bool {
+// A model may have the shape of a later commission. The term against copies still refuses it.
+fn suits_none_of_first_eight(land: Mask) -> Bool {
   found = survey(land)
-  Commission.all.all(commission => not commission.unmet_terms(found, false).is_empty())
+  first_eight.all(commission => not commission.unmet_terms(found, false).is_empty())
 }
 
 // What the surveyor makes of the shape.

@@ -33,6 +33,8 @@ test "a chart is the island that it has always been" {
   expect fingerprint([7]) == 0xae6da37f   // Its first would pass as a serpent.
   expect fingerprint([42]) == 0x3da1b451  // Its first would pass as a compass rose.
   expect fingerprint([12]) == 0x52556f97  // Its first is kept.
+  expect fingerprint([9]) == 0x93cc0090   // It's kept, though it has three deep bays.
+  expect fingerprint([43]) == 0x338364c7  // So is this, which is a voyage's leg.
   expect fingerprint([999_999]) == 0xcee8fad9
 }
 

@@ -1,7 +1,7 @@
 // A voyage is six charts in a row, which earn points toward a rank.
 import json { Json }
 import time
-import ./commission { Commission }
+import ./commission { Commission, first_eight }
 import ./order { ChartNumber }
 import ./score { Score }
 
@@ -31,13 +31,8 @@ pub proof fn legs_share_no_chart(
   claim voyage == other_voyage and leg == other_leg
 }
 
-// This isn't `Commission.all`, since a new commission mustn't change the voyages that links name.
-const round: [Commission; 8] = [
-  :crescent, :ring, :three_islets, :serpent, :spectacles, :twins, :two_atolls, :compass_rose,
-]
-
 pub fn commission_of(voyage: VoyageNumber, leg: LegIndex) -> Commission {
-  round[(chart_of(voyage, leg) - 1) % round.size]
+  first_eight[(chart_of(voyage, leg) - 1) % first_eight.size]
 }
 
 const first_day = time.Date.of(2027, 1, 1) else panic("that isn't a date")
