@@ -13,6 +13,7 @@ pub table brief(commission: Commission) -> Str {
   :spectacles   => "One pool is for salt and one for bathing. Close one island round both."
   :twins        => "The channel needs a light on each hand. Raise two islands."
   :two_atolls   => "The pearl divers have fallen out. Give them two islands and two lagoons."
+  :trefoil      => "Three fleets won't share an anchorage. Stretch out three long arms."
   :compass_rose => "The admiral wants a harbor for every wind. Stretch out four long arms."
 }
 

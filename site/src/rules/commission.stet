@@ -12,6 +12,7 @@ pub table Commission | title: Str     | islands: Int | lagoons: Int | bays: Int?
   spectacles         | "Spectacles"   | 1            | 2            | none
   twins              | "Twins"        | 2            | 0            | none
   two_atolls         | "Two atolls"   | 2            | 2            | none
+  trefoil            | "Trefoil"      | 1            | 0            | 3
   compass_rose       | "Compass rose" | 1            | 0            | 4
 }
 

@@ -48,6 +48,28 @@ test "a serpent's two may each be an eighth" {
   ])
 }
 
+test "a trefoil's three may each be a twelfth" {
+  var land = sketch([
+    "####.....#######.....####",
+    "#########################",
+    "##########.....##########",
+  ])
+
+  expect area(land) == 60 and unmet(:trefoil, land) == []
+  land[cell_at(9, 10)] = true
+  expect unmet(:trefoil, land) == [:bays] and Commission.trefoil.deep_bays(survey(land)) == []
+}
+
+test "a T or a clover leaf may pass as a trefoil" {
+  tee = shape((x, y) => (30 <= x < 130 and 20 <= y < 34) or (73 <= x < 87 and 20 <= y < 90))
+  bowed_tee = shape((x, y) => tee[cell_at(x, y)] or (x is 30..=43 | 116..=129 and 14 <= y < 20))
+  expect unmet(:trefoil, bowed_tee) == []
+  expect unmet(:trefoil, discs([(80, 60, 14), (80, 32, 17), (56, 74, 17), (104, 74, 17)])) == []
+
+  // The rope lies flat along a straight bar, so this has only two bays.
+  expect unmet(:trefoil, tee) == [:bays] and unmet(:serpent, tee) == []
+}
+
 test "a compass rose's four may each be a sixteenth" {
   expect_bays_at_limit(:compass_rose, [
     "####.....#######.....####",
@@ -103,4 +125,5 @@ test "of three islets, the largest may be three times the smallest, and no more"
 
 test "the commissions go round in order" {
   expect Commission.crescent.next() == :ring and Commission.compass_rose.next() == :crescent
+  expect Commission.two_atolls.next() == :trefoil and Commission.trefoil.next() == :compass_rose
 }

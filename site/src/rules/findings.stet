@@ -27,6 +27,7 @@ table fixed_coast(commission: Commission) -> F64 {
   :spectacles   => 2.8
   :twins        => 1.6
   :two_atolls   => 3.2
+  :trefoil      => 1.8
   :compass_rose => 2.1
 }
 

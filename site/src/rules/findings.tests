@@ -1,6 +1,6 @@
 import math
 import random
-import ./commission { Commission }
+import ./commission { Commission, first_eight }
 import ./score { Area, Score }
 
 fn find(solid: [(F64, F64)], hollow: [(F64, F64)]) -> Findings {
@@ -85,7 +85,7 @@ test "the margin is for 90% however long the logbook is, going by a printed tabl
 
 test "each commission has the coast that README.md gives it" {
   expect Commission.all.map(commission => game(commission, 3000, 2500, 400).coast_ratio)
-    == [2.0, 2.4, 1.9, 2.5, 2.8, 1.6, 3.2, 2.1]
+    == [2.0, 2.4, 1.9, 2.5, 2.8, 1.6, 3.2, 1.8, 2.1]
 }
 
 test "land with two lagoons is grouped with land that has one" {
@@ -129,7 +129,7 @@ test "one shape with a lagoon and one without can't tell a coast's effect from a
 data Player { per_coast: F64, per_lagoon: F64, growth: F64 }
 
 // Each commission's coast, as the jet usually leaves it.
-const usual_ratios = [2.0, 2.4, 1.9, 2.5, 2.8, 1.6, 3.2, 2.1]
+const usual_ratios = [2.0, 2.4, 1.9, 2.5, 2.8, 1.6, 3.2, 1.8, 2.1]
 
 fn Player.play(self, commission: Commission, edit rng: random.Rng) -> Trial {
   planned = usual_ratios[Int(commission)] * (0.85 + 0.3 * rng.float())
@@ -158,17 +158,17 @@ test "nine logbooks in ten have the true habits within their margins, however th
   games = each(8, 16, 64)
   var rng = random.new(1)
   logbooks = List.filled_by(200, _ => {
-    findings(List.filled_by(games, i => player.play(Commission.all[i % 8], edit rng)))
+    findings(List.filled_by(games, i => player.play(Commission.all[i % 9], edit rng)))
   })
 
   expect 165 <= logbooks.count(found => is_within_margin(found.coast, per_coast)) <= 195
   expect 165 <= logbooks.count(found => is_within_margin(found.lagoon, per_lagoon)) <= 195
 }
 
-// One game of each commission, with these coasts.
+// One game of each of the first eight commissions, with these coasts.
 fn one_of_each(coasts: [Size; 8]) -> Findings {
   misses = [2, -3, 1, -4, -9, 5, -12, 0]
-  findings(List.filled_by(8, i => game(Commission.all[i], 3000, 3000 + 30 * misses[i], coasts[i])))
+  findings(List.filled_by(8, i => game(first_eight[i], 3000, 3000 + 30 * misses[i], coasts[i])))
 }
 
 test "a logbook with one game of each commission finds a habit with coasts, and none with lagoons" {
@@ -187,16 +187,16 @@ test "whatever coasts the games had, the findings are the same" (coasts: [Size; 
 // Misses scatter by 15%, all in thickness, so they leave the length of each outline as it was.
 fn logbook_without_habit(games: Int, ratios: [F64], edit rng: random.Rng) -> Findings {
   findings(List.filled_by(games, i => {
-    coast = 8.0 * ratios[i % 8] * (3000.0 / math.pi).sqrt()
+    coast = 8.0 * ratios[i % 9] * (3000.0 / math.pi).sqrt()
     built_area = (3000.0 + 450.0 * rng.normal()).to_int_clamped(1, 6000)
-    game(Commission.all[i % 8], 3000, built_area, coast.to_int_clamped())
+    game(Commission.all[i % 9], 3000, built_area, coast.to_int_clamped())
   }))
 }
 
 test "a player with no habit is told of each in one logbook in twenty, however they draw" {
   set_time_limit(120s)
   games = each(8, 16, 64)
-  ratios = each(usual_ratios, [1.8, 2.0, 1.7, 2.1, 2.3, 1.45, 2.7, 1.9], [2.0; 8])
+  ratios = each(usual_ratios, [1.8, 2.0, 1.7, 2.1, 2.3, 1.45, 2.7, 1.6, 1.9], [2.0; 9])
   var rng = random.new(1)
   logbooks = List.filled_by(1000, _ => logbook_without_habit(games, ratios, edit rng))
   for leaning in [Leaning.inflates, :deflates] {

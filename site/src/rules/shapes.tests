@@ -3,6 +3,7 @@ import math
 import random
 import vectors { vec2 }
 import ./commission { Commission }
+import ./hull
 import ./regions { Region, neighbors }
 import ./grid {
   Column, Mask, Row, cell_at, cell_under, cells_of, center_of, centroid, column_of,
@@ -34,6 +35,22 @@ pub fn discs(dry: [(Int, Int, Int)], holes: [(Int, Int, Int)] = []) -> Mask {
 pub fn crescent() -> Mask { discs([(80, 60, 40)], holes: [(100, 60, 32)]) }
 pub fn ring() -> Mask { discs([(80, 60, 40)], holes: [(80, 60, 25)]) }
 
+// The land inside a rope round the corners, less some bays. Each bay is given by the middle of its
+// mouth and its count of cells.
+pub fn carved(corners: [(Int, Int)], bays: [(Int, Int, Int)]) -> Mask {
+  var land = hull.enclosed_by(shape((x, y) => corners.has((x, y))))
+  for (x, y, size) in bays {
+    nearest_first = cells_of(land).sorted_by(cell => distance_squared(cell, cell_at(x, y)))
+    for cell in nearest_first[..size] { land[cell] = false }
+  }
+
+  land
+}
+
+pub fn trefoil() -> Mask {
+  carved([(28, 21), (131, 19), (82, 107)], [(80, 8, 753), (44, 70, 771), (117, 69, 772)])
+}
+
 // Some land that's plainly what each commission asks for.
 pub fn example(commission: Commission) -> Mask {
   match commission {
@@ -46,6 +63,7 @@ pub fn example(commission: Commission) -> Mask {
     :spectacles => discs([(52, 60, 30), (108, 60, 30)], holes: [(52, 60, 18), (108, 60, 18)])
     :twins => discs([(45, 60, 22), (110, 60, 22)])
     :two_atolls => discs([(42, 60, 30), (118, 60, 30)], holes: [(42, 60, 18), (118, 60, 18)])
+    :trefoil => trefoil()
     :compass_rose => shape((x, y) => {
       is_in_disc(x, y, (80, 60, 48)) and min((x - 80).abs(), (y - 60).abs()) < 10
     })

@@ -100,5 +100,6 @@ table emblem(commission: Commission) -> Str {
   :spectacles   => "M7 7 a5 5 0 1 0 0.01 0 M17 7 a5 5 0 1 0 0.01 0"
   :twins        => "M6 7 a1.6 4 0 1 0 0.01 0 M18 9 a1.6 4 0 1 0 0.01 0"
   :two_atolls   => "M6.5 2.5 a4 4 0 1 0 0.01 0 M17.5 13.5 a4 4 0 1 0 0.01 0"
+  :trefoil      => "M12 10.5 L4 5 M12 10.5 L20 5 M12 10.5 V20.5"
   :compass_rose => "M12 3 L13 11 L21 12 L13 13 L12 21 L11 13 L3 12 L11 11 Z"
 }

@@ -33,6 +33,7 @@ test "each commission lists all of its terms" {
     ("Spectacles", "1 island, 2 lagoons, No puddles, Not a copy"),
     ("Twins", "2 islands, No lagoon, Fair shares, Not a copy"),
     ("Two atolls", "2 islands, 2 lagoons, Fair shares, No puddles, Not a copy"),
+    ("Trefoil", "1 island, No lagoon, 3 deep bays, Not a copy"),
     ("Compass rose", "1 island, No lagoon, 4 deep bays, Not a copy"),
   ] {
     tab.click(title)
