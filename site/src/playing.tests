@@ -2,7 +2,7 @@
 import math
 import test_tabs { BrowserTab, TestColor, css, open_blank_tab }
 import ./rules/grid { Mask, cell_at }
-import ./rules/jet { Jet }
+import ./rules/jet { Jet, Nozzle }
 import ./rules/seabed { Seabed }
 
 pub fn open_game(address: Str = "/") -> BrowserTab {
@@ -42,11 +42,17 @@ pub fn finish(tab: BrowserTab) {
 }
 
 // The land that one sweep should leave, worked out without the page.
-pub fn land_after(path: [(Int, Int)]) -> Mask {
-  cells = path.map(((x, y)) => cell_at(x, y))
+pub fn land_after(path: [(Int, Int)]) -> Mask { land_after_all([path], :medium) }
+
+pub fn land_after_all(paths: [List<(Int, Int)>], nozzle: Nozzle) -> Mask {
+  jet = Jet { nozzle }
   var bed = Seabed.open_water(1)
-  Jet {}.open(edit bed, cells[0])
-  for i in 1..cells.size { Jet {}.sweep(edit bed, cells[i - 1], cells[i]) }
+  for path in paths {
+    cells = path.map(((x, y)) => cell_at(x, y))
+    jet.open(edit bed, cells[0])
+    for i in 1..cells.size { jet.sweep(edit bed, cells[i - 1], cells[i]) }
+  }
+
   bed.land()
 }
 

@@ -1,5 +1,7 @@
-import test_tabs { BrowserTab, css }
-import ../playing { arc, ground_at, land_after, open_game, sweep }
+import test_tabs { BrowserTab, css, wait }
+import ../playing {
+  arc, begin_sweep, finish, ground_at, land_after, land_after_all, open_game, sweep,
+}
 import ../rules/commission { Commission }
 import ../rules/grid { Point, cell_under, center_of, centroid }
 import ../rules/survey { mooring, survey }
@@ -68,4 +70,101 @@ test "a bay with a pier down its middle has its anchor in the water" {
   [bay] = Commission.crescent.deep_bays(survey(land)) else panic("that isn't one bay")
   expect cell_under(centroid(bay)) is some(on_pier) and land[on_pier]
   expect not has_anchor_at(tab, centroid(bay)) and has_anchor_at(tab, center_of(mooring(bay)))
+}
+
+// With the broad nozzle these leave 2,190, 2,400 and 2,374 cells.
+type Strokes = List<List<(Int, Int)>>
+const letter_y: Strokes = [[(28, 27), (83, 50), (126, 24)], [(71, 43), (79, 109)]]
+const flat_tee: Strokes = [[(14, 28), (133, 31)], [(77, 27), (82, 103)]]
+const cross: Strokes = [[(77, 10), (79, 108)], [(30, 61), (128, 61)]]
+
+fn spray(tab: BrowserTab, strokes: Strokes) {
+  tab.click("Broad nozzle")
+  for path in strokes { sweep(tab, path) }
+}
+
+test "a Y gets three anchors, and wins the Trefoil a seal once it's been poured" {
+  set_time_limit(120s)
+  tab = open_game("/?chart=2&shape=trefoil")
+  expect tab.texts(css("hgroup > *")) == [
+    "Trefoil, with as much land as the model",
+    "Three fleets won't share an anchorage. Stretch out three long arms.",
+  ]
+  spray(tab, letter_y)
+  expect tab.texts(css(".met")) == ["1 island", "No lagoon", "3 deep bays", "Not a copy"]
+  bays = Commission.trefoil.deep_bays(survey(land_after_all(letter_y, :broad)))
+  expect bays.count(bay => has_anchor_at(tab, center_of(mooring(bay)))) == 3
+
+  tab.click("Finish")
+  expect tab.count(css(".earned")) == 0
+  tab.click("Skip to the count")
+  expect tab.texts(css(".reckoning div"))[..2] == ["Model 2,189 cells", "Your land 2,190 cells"]
+  expect tab.texts(css(".verdict h3")) == ["0.1% over"]
+  expect tab.count(css(".earned")) == 1 and tab.count(css(`[aria-label="Trefoil"] .seal-gold`)) == 1
+  tab.click("Dare a friend")
+  expect (tab.copied() else "").ends_with("?chart=2&shape=trefoil")
+
+  tab.click("Logbook")
+  expect tab.texts(css("tbody .shape")) == ["Trefoil"]
+  tab.reload()
+  expect tab.attribute("Trefoil", "data-tip") == "Trefoil: Gold seal"
+  tab.click("Logbook")
+  expect tab.texts(css("tbody .shape")) == ["Trefoil"] and tab.count(css(".damaged")) == 0
+}
+
+test "a trefoil with a shallow third bay is refused, with no area shown and nothing logged" {
+  tab = open_game("/?chart=2&shape=trefoil")
+  spray(tab, flat_tee)
+  tab.click("Finish")
+  expect tab.texts(css(".unmet")) == ["3 deep bays (you have 2)"]
+  expect tab.has_text(css(".refusal"), "Too few deep bays.")
+  expect not tab.screen().contains("cells") and not tab.screen().contains("%")
+  expect tab.stored(:local, "logbook") is none
+}
+
+test "a cross is refused as a Trefoil, and its land is then scored as a Compass rose" {
+  set_time_limit(120s)
+  tab = open_game("/?chart=3&shape=trefoil")
+  spray(tab, cross)
+  tab.click("Finish")
+  expect tab.texts(css(".unmet")) == ["3 deep bays (you have 4)"]
+  expect tab.has_text(css(".refusal"), "Too many deep bays.")
+
+  tab.click("Compass rose")
+  finish(tab)
+  expect tab.texts(css(".reckoning div"))[..2] == ["Model 2,318 cells", "Your land 2,374 cells"]
+  expect tab.texts(css(".verdict")) == ["2.5% over Silver seal. Come within 2% for gold."]
+}
+
+test "a Y with a pool is refused for its lagoon, and with a speck too, for its islands" {
+  set_time_limit(120s)
+  tab = open_game("/?chart=3&shape=trefoil")
+  spray(tab, letter_y)
+  tab.click("Dredge")
+  tab.click("Fine nozzle")
+  begin_sweep(tab, [(76, 49)])
+  wait(1s)
+  tab.pointer_up()
+  tab.click("Finish")
+  expect tab.has_text(css(".refusal"), "Too many lagoons.")
+
+  tab.click("Spray")
+  sweep(tab, [(140, 90), (142, 90)])
+  tab.click("Finish")
+  expect tab.has_text(css(".refusal"), "Too many islands.")
+}
+
+test "Next commission goes from Two atolls to Trefoil, to Compass rose, and round to Crescent" {
+  set_time_limit(180s)
+  tab = open_game("/?chart=3&shape=two_atolls")
+  for left in [20, 90] {
+    sweep(tab, [(left, 35), (left + 50, 35), (left + 50, 85), (left, 85), (left, 35)])
+  }
+
+  for (title, strokes) in [("Trefoil", letter_y), ("Compass rose", cross), ("Crescent", [])] {
+    finish(tab)
+    tab.click("Next commission")
+    expect tab.texts(css("h2")) == ["{title}, with as much land as the model"]
+    spray(tab, strokes)
+  }
 }

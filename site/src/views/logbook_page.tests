@@ -69,6 +69,30 @@ test "an older logbook opens whole, and each finding is given as a range" {
   ]
 }
 
+test "a logbook from before the Trefoil keeps its seals, and a Trefoil is plotted at 1.8×" {
+  tab = open_game()
+  tab.store(:local, "logbook", one_of_each)
+  expect Commission.all.filter_map(commission => tab.attribute(commission.title, "data-tip")) == [
+    "Crescent: Gold seal", "Ring: Silver seal", "Three islets: Gold seal", "Serpent: Silver seal",
+    "Spectacles: Bronze seal", "Twins: Silver seal", "Two atolls: Bronze seal", "Trefoil",
+    "Compass rose: Gold seal",
+  ]
+
+  trefoil = `,{"chart":9,"commission":"trefoil","score":{"model_area":2000,"built_area":2140},"coast":600,"lagoons":0,"sketch":""}`
+  tab.store(:local, "logbook", one_of_each.replace("],", trefoil + "],"))
+  tab.click("Logbook")
+  expect tab.count(css("tbody tr")) == 9 and tab.count(css(".damaged")) == 0
+
+  // From 1× at x = 52 to 4× at 468, and up from y = 132 by 6 for each percent.
+  expect place(tab, ".solid circle:last-of-type", ["cx", "cy"]) == [163.0, 90.0]
+  expect tab.texts(css(".answer"))
+    == ["Yes. They make land look larger, so you stop sooner.", "Not that the logbook can tell."]
+  expect tab.texts(css(".answer + p")) == [
+    "For each 1× of extra coast, you build between 14.7% less and 7.9% less, as a share of the model.",
+    "With a lagoon, and allowing for its coast, you build between 3.8% less and 3.3% more, as a share of the model.",
+  ]
+}
+
 // The plot runs from 1× at x = 52 to 4× at 468, and y goes up from 132 by 4 for each percent.
 test "the plot puts each dot and line where its figures are" {
   tab = open_logbook(habitual)
