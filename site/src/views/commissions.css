@@ -5,13 +5,14 @@ h2 span { font-size: 0.8em; font-weight: 400 }
 
 .offers { display: flex; flex: none; gap: 0.75rem }
 .today { height: auto; font-weight: 600 }
-.choices { display: flex; flex: none; gap: 0.3rem }
+.choices { display: flex; flex: none; gap: 0.25rem }
 
 .choices button {
   position: relative;
   display: grid;
   place-items: center;
-  width: 2.7rem;
+  width: 2.4rem;
+  min-width: 0;
   height: 2.7rem;
   padding: 0;
   border: 1px solid var(--border);
@@ -48,10 +49,12 @@ h2 span { font-size: 0.8em; font-weight: 400 }
 
 @media (max-width: 760px) {
   .offers { gap: 0.3rem }
-  .choices { flex: 1; gap: 0.2rem }
+  .today { width: 3.6rem; font-size: 0.8rem }
+  .choices { flex: 1; gap: 2px }
+  .choices .emblem { width: min(1.6rem, 90%) }
   .briefing { flex-direction: column-reverse; align-items: stretch; margin-block: 0.5rem }
   h2 { font-size: 1.25rem }
   .terms { column-gap: 0.6rem; font-size: 0.82rem }
   hgroup p { font-size: 0.85rem; line-height: 1.3 }
-  .choices button { flex: 1; width: 0; min-width: 0; height: 2.3rem; min-height: 0 }
+  .choices button { flex: 1; width: 0; height: 2.3rem; min-height: 0 }
 }

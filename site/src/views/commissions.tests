@@ -168,3 +168,27 @@ test "Next commission goes from Two atolls to Trefoil, to Compass rose, and roun
     spray(tab, strokes)
   }
 }
+
+test "all nine commissions, in order, and today's voyage can be pressed on the narrowest phone" {
+  set_time_limit(120s)
+  tab = open_game("/?chart=3")
+  tab.resize(320, 640)
+  expect not tab.overflows_horizontally(css("html"))
+  boxes = tab.bounding_boxes(css(".offers button"))
+  expect boxes.size == 10 and boxes.all(box => box.x >= 0.0 and box.x + box.width <= 320.0)
+  expect boxes.all(box => box.width >= 24.0 and boxes.count(other => box.overlaps(other)) == 1)
+  for i, emblem in tab.bounding_boxes(css(".choices .emblem")) {
+    expect boxes[i].x <= emblem.x and emblem.x + emblem.width <= boxes[i].x + boxes[i].width
+  }
+
+  for i, title in [
+    "Crescent", "Ring", "Three islets", "Serpent", "Spectacles", "Twins", "Two atolls", "Trefoil",
+    "Compass rose",
+  ] {
+    tab.click(css(".choices button:nth-child({i + 1})"))
+    expect tab.texts(css("h2")) == ["{title}, with as much land as the model"]
+  }
+
+  tab.click("Today's voyage")
+  expect tab.is_visible("Leg 1 of 6")
+}
