@@ -118,6 +118,17 @@ proof fn fair_shares_are_large(islands: [Region]) {
   claim every island in islands { 7 * island.size >= islands.sum(other => other.size) }
 }
 
+// The Trefoil's four terms, in figures that don't come from the table of commissions.
+pub proof fn trefoil_has_four_terms(order: Order, land: Mask) {
+  require order.commission == :trefoil
+
+  claim (order.judge(land) is :scored(_))
+    == (islands_of(land).size == 1
+      and lagoons_of(land).is_empty()
+      and survey(land).bays.count(bay => 12 * bay.size >= area(land)) == 3
+      and not is_copy(land, order.model_land))
+}
+
 // There's no gauge. Until there's a score, the model makes no difference to anything that the
 // board says, beyond whether the land is a copy of it.
 pub proof fn hides_the_model(order: Order, other: Order, land: Mask) {

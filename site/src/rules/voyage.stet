@@ -32,6 +32,8 @@ pub proof fn legs_share_no_chart(
 }
 
 pub fn commission_of(voyage: VoyageNumber, leg: LegIndex) -> Commission {
+  claim result != :trefoil
+
   first_eight[(chart_of(voyage, leg) - 1) % first_eight.size]
 }
 
