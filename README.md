@@ -21,7 +21,7 @@ It's written in Stet, whose pages are experimental, and it has been tried only i
 - There's no gauge. Until the score, nothing that's written, drawn or styled tells of the size that's wanted, and being a copy doesn't depend on size.
 - Shape is checked before size. A refusal shows no area, costs nothing and isn't logged.
 - Free play has nine commissions, which go round as Crescent, Ring, Three islets, Serpent, Spectacles, Twins, Two atolls, Trefoil and Compass rose. A Trefoil is one island with no lagoon and exactly three deep bays, and isn't a copy, checked in that order.
-- Shapes are judged by counts of islands, lagoons and deep bays. So a V passes as a crescent, a Y, a T or a clover leaf may pass as a trefoil, and both lagoons of Two atolls may be in one island.
+- Shapes are judged by counts of islands, lagoons and deep bays. So a V passes as a crescent, a Y, a T or a clover leaf may pass as a trefoil, and both lagoons of Two atolls may be in one island. A T needs a dip in its bar, since a straight one leaves only two bays.
 - Dry cells that meet at a corner are one island, and water can't pass between them. A lagoon is any water that's cut off from the chart's edge, which is always sea. Even one cell counts as an island or a lagoon.
 - No island may be over three times another, and each lagoon has to be at least a twelfth the size of the land. A bay is deep if it's a quarter the size of the land, divided by the number of bays ordered.
 - Land is a copy if over 82% of it lies on the model, once it's been scaled to the same area, and moved, turned or flipped as one piece.
@@ -61,7 +61,9 @@ The rules are in site/src/rules. These hold for every call that returns. No proo
 
 **Judging**
 
-- Under every commission, land is scored exactly when it has the ordered islands, lagoons and deep bays, has fair shares and no puddle, and isn't a copy, all at the figures given above. A refusal names a term that the land does break. What each commission orders is only tested, and so is measuring how much land lies on the model and how much of the model its islands cover.
+- Under every commission, land is scored exactly when it has the ordered islands, lagoons and deep bays, has fair shares and no puddle, and isn't a copy, all at the figures given above. A refusal names a term that the land does break. What each of the first eight orders is only tested, and so is measuring how much land lies on the model and how much of the model its islands cover.
+- Land is scored as a Trefoil exactly when it's one island with no lagoon, has just three bays that are at least a twelfth its size, and isn't a copy. The order in which those are checked is only tested.
+- The model itself, handed back unchanged, is refused under every commission, since the very same cells count as a copy without any search. That a moved or turned tracing is caught is only tested.
 - No island that's scored is under a seventh of the land.
 - Two models give the same checklist and the same refusal for the same land and commission, unless it's a copy of just one of them. That being a copy doesn't depend on size is only tested, and rounding to cells can tip land that's close to 82% or 90%.
 - The percentage is the miss rounded away from zero to a tenth, and the seals follow their limits exactly.
@@ -79,7 +81,7 @@ The rules are in site/src/rules. These hold for every call that returns. No proo
 
 **Voyages**
 
-- Voyage V's legs are charts 6V−5 to 6V, and no two legs share a chart. Their commissions, and which voyage is today's, are only tested.
+- Voyage V's legs are charts 6V−5 to 6V, and no two legs share a chart. None is a Trefoil. Which commission each has, and which voyage is today's, are only tested.
 - A leg's points follow the rule above exactly. Only an exact match earns 100, a closer land never earns less, and practice earns 0. The ranks follow their limits, and only a complete voyage has one. That a total is the sum of its legs is only tested.
 - A try scores a leg just when that's the voyage's next, and it's practice just when its chart has been logged before, even if it was struck out. So such a try adds no points. It's logged like any game, and changes no other voyage.
 - Nothing that's done to a logbook changes a scored leg, and no voyage is in it twice. That legs are the same once they've been saved and read back is only tested, and so is the voyages' order.
@@ -88,16 +90,17 @@ The rules are in site/src/rules. These hold for every call that returns. No proo
 
 ## What's checked as it runs
 
-- The model itself, handed back unchanged, is always refused. That's proved, but only because each model is checked as it's made, and thrown away if it suits a commission.
+- No model suits any of the first eight commissions. That's proved, but only because each model is checked as it's made, and thrown away if it does.
 - A saved logbook is checked as it's read. An entry that's damaged or repeats a chart is left out, and so is a voyage that's damaged or repeats a number, and everything if the text has no list of entries. A damaged entry's chart counts as struck out, if its number can be read or it's a scored leg's. That, and that the sound ones are kept, are only tested. The logbook says that it's damaged until the next save, which sets the old text aside in the browser's storage.
 
 ## What's only tested
 
-- That a number keeps its island. Checksums pin every cell of 106 charts, and two charts are compared with what the page draws. If one fails, undo the change: new checksums would break old links.
+- That a number keeps its island. Checksums pin every cell of 108 charts, and two charts are compared with what the page draws. If one fails, undo the change: new checksums would break old links.
 - That there's no gauge on the screen. The page's words are compared for land that's too large, just right and too small, and each refusal's at four sizes. For one ring on three charts, the player's canvases and every element's class, style and other listed attributes are compared during a stroke, after it and after a refusal. The model's chart is compared before and after the stroke. Two voyages' first legs are compared after a refusal, in words, attributes and pixels. Canvases are read along two crossing lines and at every fifth cell, so a small mark between those could be missed.
 - Likeness: at its limit, for tracings that are moved, flipped, turned, scaled or given a spit, and at several sizes. It tries every 10°, and then slides and turns the best for as long as that helps, so it can fall a little short of the best fit.
 - Cut-up copies: at their limit, for tracings that are cut, strewn and scaled at random, for round islets on 100 charts, and against a search of every slide of two islands. In a wider trial with two and three islands, the search came within 1% of the best fit on 250 lands of 256, and was 3.6% short at worst. It moves only the five largest islands about, and drops any others into the gaps, so it falls further short on land with more islands than any commission accepts. Of 500 strewn tracings for each count, it caught all in two pieces, 499 in three, 472 in five and about half in eight.
 - The rope round the land, against a slow search.
+- That a logbook from before the Trefoil opens with the same entries, seals and findings.
 - The jet, the length of a coast, and that making a model comes to an end with one ragged island.
 - The logbook's effects and margins, against a regression that was solved separately, a printed table, and simulated players whose habits are known.
 - That a score is that of the two charts in play, that its land is final, and that a leg is played on its own chart and commission. The page tests check this after every event.
