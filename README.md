@@ -49,44 +49,48 @@ It's written in Stet, whose pages are experimental, and it has been tried only i
 
 ## What's proved
 
-The rules are in site/src/rules. These hold for every call that returns. No proof says that a call ends or doesn't panic, or what a view draws.
+The rules are in site/src/rules. The proofs cover every answer that they give, with three gaps:
+
+- No proof says that an answer always comes, without a hang or a crash, or that the page shows it rightly.
+- Spotting a copy is only tested. It's done by a search, which can miss a plain tracing. So "a copy" below means land that the search finds to be one.
+- Saving the logbook and reading it back are only tested. If a save fails, a reload forgets that game, and its chart gets another first try.
 
 **Measuring**
 
 - A score's two areas are the counts of dry cells in the model and in the land that was judged.
-- Islands and bodies of water are found exactly: each is connected and can't be extended, and no cell is missed or counted twice. Every lagoon is such a body with no dry cell and none on the edge, and their number is that of the bodies that don't reach the edge.
+- Islands and bodies of water are found exactly: each is whole and in one piece, and no cell is missed or counted twice. The lagoons are the bodies of water that don't reach the chart's edge.
 - The bays are just the water that's inside a rope round the land and isn't a lagoon, and each is in one piece. Where the rope lies is only tested, and so is that a bay isn't split in two.
-- A bay's anchor is given a cell of that bay.
-- The chart's edge is always water, and open water has no dry cell.
+- A bay's anchor is in that bay.
+- The chart's edge is always water, and the water that you start with has no dry cell.
 
 **Judging**
 
-- Under every commission, land is scored exactly when it has the ordered islands, lagoons and deep bays, has fair shares and no puddle, and isn't a copy, all at the figures given above. A refusal names a term that the land does break. What each of the first eight orders is only tested, and so is measuring how much land lies on the model and how much of the model its islands cover.
+- Under every commission, land is scored exactly when it has the ordered islands, lagoons and deep bays, has fair shares and no puddle, and isn't a copy, all at the figures given above. A refusal names a term that the land does break. How many islands, lagoons and bays each commission orders is only tested, except for the Trefoil.
 - Land is scored as a Trefoil exactly when it's one island with no lagoon, has just three bays that are at least a twelfth its size, and isn't a copy. The order in which those are checked is only tested.
-- The model itself, handed back unchanged, is refused under every commission, since the very same cells count as a copy without any search. That a moved or turned tracing is caught is only tested.
+- The model itself, handed back cell for cell, is refused under every commission. That takes no search.
 - No island that's scored is under a seventh of the land.
-- Two models give the same checklist and the same refusal for the same land and commission, unless it's a copy of just one of them. That being a copy doesn't depend on size is only tested, and rounding to cells can tip land that's close to 82% or 90%.
+- Apart from "Not a copy", the checklist and the refusals don't depend on the model, so they can't hint at its size. That being a copy doesn't depend on size is only tested, and the search can catch a shape at one size and miss it at another.
 - The percentage is the miss rounded away from zero to a tenth, and the seals follow their limits exactly.
-- The pour lists each dry cell of either chart once. The cells left over number exactly the shortage, and those unfilled the surplus.
-- Changing an order's commission keeps its number and its model.
+- The pour counts each dry cell of both charts once. What's left behind is exactly the shortage, and what's left bare is exactly the surplus.
+- Changing the commission before you finish keeps the chart and its model. That the page does it this way is only tested.
 
 **The logbook**
 
-- It never has a chart twice. A new chart's entry goes at the end, and a later try changes nothing, whatever has been struck out meanwhile. Striking one out leaves just the others, unchanged and in order. That it still knows a struck-out chart once it's been saved and read back is only tested.
+- It never has a chart twice. A new chart's entry goes at the end, and a later try changes nothing, whatever has been struck out meanwhile. Striking one out leaves just the others, unchanged and in order.
 - A commission's best seal is the best that its entries earned.
 - The average miss lies between the best and the worst that are shown. That it's their mean is only tested.
 - Two games of one commission are judged by the same coast, whatever happened in them. The figures themselves are only tested.
 - A habit is named exactly when it's over 1% and outside its margin. Nothing is measured from under five games, and a lagoon's effect takes at least six, with two of each kind. That an effect is ever measured is only tested, and so is working out its size and margin.
-- Whatever the player does, only a score that the board has just given is logged or scores a leg, an entry is struck out only after a yes, and no other handler or task writes to the browser's storage. These claims are in site/src/app.stet, and trust Stet's experimental model of a page. The rest of an entry is only tested, and so is which one is struck out.
+- Whatever you do, only a score that the board has just given is logged or scores a leg, and an entry is struck out only after a yes. The game saves nothing else. These claims are in site/src/app.stet, and trust Stet's experimental model of a page. That a finished game does get logged is only tested, and so are the rest of its entry and which entry is struck out.
 
 **Voyages**
 
 - Voyage V's legs are charts 6V−5 to 6V, and no two legs share a chart. None is a Trefoil. Which commission each has, and which voyage is today's, are only tested.
 - A leg's points follow the rule above exactly. Only an exact match earns 100, a closer land never earns less, and practice earns 0. The ranks follow their limits, and only a complete voyage has one. That a total is the sum of its legs is only tested.
-- A try scores a leg just when that's the voyage's next, and it's practice just when its chart has been logged before, even if it was struck out. So such a try adds no points. It's logged like any game, and changes no other voyage.
-- Nothing that's done to a logbook changes a scored leg, and no voyage is in it twice. That legs are the same once they've been saved and read back is only tested, and so is the voyages' order.
+- Only a voyage's next leg can be scored. It's practice, and adds no points, exactly when its chart has been logged before, even if that entry was struck out. A leg is logged like any game, and changes no other voyage.
+- Nothing that's done to a logbook changes a scored leg, and no voyage is in it twice. The voyages' order is only tested.
 - The logbook gives a voyage's first unscored leg, or its summary once it has six, and knows exactly which voyages haven't been begun. That the page goes by those answers is only tested.
-- Entering or leaving a voyage discards unfinished land only after a yes. These claims trust Stet's model of a page too, and what counts as unfinished is only tested.
+- The buttons that enter or leave a voyage discard unfinished land only after a yes. These claims trust Stet's model of a page too, and what counts as unfinished is only tested.
 
 ## What's checked as it runs
 
