@@ -49,10 +49,10 @@ It's written in Stet, whose pages are experimental, and it has been tried only i
 
 ## What's proved
 
-The rules are in site/src/rules. The proofs cover every answer that they give, with three gaps:
+The rules are in site/src/rules. Each line below says where its own proof stops, and three gaps are shared:
 
-- No proof says that an answer always comes, without a hang or a crash, or that the page shows it rightly.
-- Spotting a copy is only tested. It's done by a search, which can miss a plain tracing. So "a copy" below means land that the search finds to be one.
+- No proof rules out a hang or a crash, or says what the page draws.
+- Spotting a copy is only tested. It's done by a search, which can miss some tracings. So "a copy" below means land that the search finds to be one.
 - Saving the logbook and reading it back are only tested. If a save fails, a reload forgets that game, and its chart gets another first try.
 
 **Measuring**
