@@ -41,3 +41,34 @@ README.md's rules allow each of these. The first two were tried against the rule
 - **A T with a straight bar isn't a Trefoil.** It's told "you have 2" deep bays, and meets the Serpent's terms. The ticket says that a T may pass.
 - **A logbook that's cut short loses everything.** With two characters missing, all 60 entries and 10 voyages were left out. The old text is set aside, but the page can't bring it back.
 - **With storage full, a reload gives a leg a second first try,** after its area has been shown.
+
+## 8 January 2027, a second look, at a04a9a4
+
+The code hasn't changed since the review above, so its two bugs stand. I read the code and its claims, and played the released page in Chromium where that review hadn't. I tried:
+
+- Emulated touch on phones and tablets, double taps, a held Enter, shortcuts behind a dialog, the help opened during a stroke, Back, high contrast, and garbled or huge numbers in the address.
+- Land of 2 cells, of 14,432 cells and of 204 islands. Nothing stalled the page for a tenth of a second.
+- Sorting and paging the logbook, and striking out the only entry on its last page.
+- Storage that's blocked, a browser that's killed, and a page that Back restores after another tab has scored its leg.
+- The release from before the Trefoil. Its logbook opens unchanged. If it's left open beside the new one, it says that it can't save, and harms no entry.
+- Some 460 random steps in two tabs, which logged over 60 games. No entry was lost and no scored leg changed.
+- Nine plain shapes against the rules on charts 1 to 2,200. Each model is one island with no lagoon.
+
+There's one more bug.
+
+### 1. Both charts stay blank after the browser's graphics restart
+
+This is minor. Nothing is lost, and it takes a fault outside the page.
+
+**Input.** Open `/?voyage=1` and spray some land. Then have Chromium restart its graphics process, as it does after a driver's reset. I sent it the DevTools command `Browser.crashGpuProcess`.
+
+**Right answer.** The model and the land are drawn again. The browser gives the canvases back within seconds, and the game can't be played without seeing the model.
+
+**What it did.** Both charts became plain blue, with no message, and were still so after ten seconds and a resize. The checklist and Finish stayed as they were. Another stroke brought back the player's land, but not the model. Going to the Logbook and back restores both, but nothing says so, and a reload would cost the land.
+
+### For the owner to decide
+
+- **Trouble with one shape is reported as a habit with lagoons.** Take one game of each of the nine commissions, all exact but for a Serpent that's 15% short. Lagoons get "Just the opposite. They make land look smaller, so you spray more", with between 0.8% and 20.3% more, though every game with a lagoon was exact. More of the same makes it surer: 6.3% to 14.8% after three rounds. That's least squares as README.md gives it, but a player would be misled.
+- **A browser that's killed can forget a scored leg, with no warning.** I scored two legs of voyage 1, and killed Chromium about 20 seconds after the second. It reopened at leg 2, as a first try, with that entry gone. `stet doc -v storage` says that up to a minute of saves can be undone, and README.md doesn't.
+- **A plain shape is now and then refused as a copy.** Against the rules, a clover leaf of three discs was refused on 32 of the 2,200 charts, a plain crescent on 8, and two or three round islets on 8. Discs of radius 24 and 15 cover 90.3% of chart 822, which is the Twins leg of voyage 137. A refusal costs nothing, but a comment in likeness.stet counts on such shapes passing.
+- **In high contrast, the two nozzles that aren't chosen are blank buttons,** and the other commissions' seals all look alike.
