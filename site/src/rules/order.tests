@@ -1,8 +1,10 @@
 import crc
 import random
+import ../playing { land_after_all }
 import ./grid { cell_at, cells_of, column_of, mask_where }
 import ./shapes {
-  carved, cut_up, discs, example, pulled_apart, resized, shape, strewn, turned, with_spit,
+  carved, cut_up, discs, example, looped_tracing, mirrored, pulled_apart, resized, shape, strewn,
+  turned, with_spit,
 }
 import ./survey { coast_ratio }
 
@@ -180,6 +182,21 @@ test "a tracing is a copy at whatever angle it's been turned" {
 test "the whole model with a thin spit added is a copy" {
   order = Order(61, :compass_rose)
   expect order.judge(with_spit(order.model_land, 225.0, 100.0)) == :refused(:no_copy)
+}
+
+test "a tracing with a loop added is a copy at any size, wherever it's put" {
+  order = Order(3, :ring)
+  land = land_after_all(looped_tracing(), :fine)
+  expect area(land) == 2313 and cells_of(land).count(cell => order.model_land[cell]) == 2000
+  altered = each(
+    land,
+    pulled_apart(land, _ => 30),
+    mirrored(land),
+    turned(land, 180.0),
+    resized(land, each(0.8, 0.97, 1.03, 1.12)),
+  )
+
+  expect order.judge(altered) == :refused(:no_copy)
 }
 
 test "no tracing earns a seal by growing a spit, whichever way it points and however it's turned" {

@@ -4,6 +4,7 @@ import ../rules/grid { area, cells_of }
 import ../rules/order { Order }
 import ../rules/runs { runs_of }
 import ../rules/shapes { pulled_apart }
+import ../rules/shapes { looped_tracing }
 
 with test_tabs
 
@@ -134,4 +135,15 @@ test "on a phone, both charts and the verdict are in view together" {
   finish(tab)
   verdict = tab.bounding_box(css(".verdict"))
   expect tab.bounding_box(css("#model")).y >= 0.0 and verdict.y + verdict.height <= 844.0
+}
+
+test "a tracing with a loop added is refused, with no area shown and nothing logged" {
+  set_time_limit(180s)
+  tab = open_game("/?chart=3&shape=ring")
+  tab.click("Fine nozzle")
+  for path in looped_tracing() { sweep(tab, path) }
+  expect tab.texts(css(".unmet")) == ["Not a copy"]
+  tab.click("Finish")
+  expect tab.has_text(css(".refusal"), "too like the model")
+  expect tab.count(css(".verdict, .reckoning")) == 0 and tab.stored(:local, "logbook") is none
 }
