@@ -1,4 +1,9 @@
-import ./shapes { crescent, discs, ring, shape }
+import random
+import ./commission { Commission }
+import ./grid { column_of, row_of }
+import ./order { Order, chart_count }
+import ./runs { runs_of }
+import ./shapes { crescent, discs, disguised, example, resized, ring, shape, sketch, tossed }
 
 // A letter F, which has no symmetry.
 fn is_in_letter(x: Int, y: Int) -> Bool {
@@ -61,4 +66,92 @@ test "likeness doesn't follow the size of the land or of the model" {
   model = shape((x, y) => is_in_letter(100 * x / model_percent, 100 * y / model_percent))
   land = discs([(80, 60, radius)], holes: [(80 + radius / 2, 60, radius * 4 / 5)])
   expect likeness(land, model).is_near(likeness(crescent(), shape(is_in_letter)), 0.02)
+}
+
+test "nor does it for land of a few cells" {
+  model = Order(each(2, 3, 7), :ring).model_land
+  lines = each(["#"], ["###"], ["#..", "#..", "###"], [".#.", "###", ".#."], ["###", "#.#", "###"])
+  speck = sketch(lines, left: 80, top: 60)
+  expect likeness(speck, model).is_near(likeness(resized(speck, 18.0), model), 0.02)
+}
+
+// The model, disguised, with 84% to 90% of it on the model where it stands, and as large as that.
+fn near_copy(model: Mask, edit rng: random.Rng) -> Mask {
+  loop {
+    shrunk = resized(model, 0.92 + 0.08 * rng.float())
+    land = disguised(shrunk, edit rng)
+    (cells, scale) = (cells_of(land), (F64(area(model)) / F64(area(land))).sqrt())
+    on_model = cells.count(cell => {
+      at = vec2(80.0, 60.0) + (center_of(cell) - vec2(80.0, 60.0)) * scale
+      cell_under(at) is some(under) and model[under]
+    })
+
+    if 84 * cells.size <= 100 * on_model <= 90 * cells.size { return land }
+  }
+}
+
+test "land that's clearly over the limit is a copy, whatever was added and however it lies" {
+  set_time_limit(120s)
+  var rng = random.new(each(1..=100))
+  model = Order(1 + rng.below(chart_count), :ring).model_land
+  land = near_copy(model, edit rng)
+  expect is_copy(land, model) and is_copy(tossed(land, edit rng), model)
+}
+
+// Tries the land both ways up, at every slide by whole cells, after each turn of so many degrees.
+fn best_fit(land: Mask, model: Mask, degrees: Int) -> F64 {
+  scale = (F64(area(model)) / F64(area(land))).sqrt()
+  (cells, ground) = (cells_of(land), runs_of(cells_of(model)))
+  var most = 0
+  for flip in [1.0, -1.0] {
+    for turn in 0..360 / degrees {
+      angle = math.tau * F64(turn * degrees) / 360.0
+      (cos, sin) = (scale * angle.cos(), scale * angle.sin())
+      laid = cells.map(cell => {
+        (x, y) = (flip * F64(column_of(cell)), F64(row_of(cell)))
+        ((x * cos - y * sin).round().to_int_clamped(), (x * sin + y * cos).round().to_int_clamped())
+      })
+
+      (east, south) = (laid.map(at => at.0).max() else 0, laid.map(at => at.1).max() else 0)
+      width = east - (laid.map(at => at.0).min() else 0) + 161
+      height = south - (laid.map(at => at.1).min() else 0) + 120
+
+      // For each slide, how many more cells are on the model than for the one just west of it.
+      var gains = List.filled(width * height, 0)
+      for (x, y) in laid {
+        for run in ground {
+          start = (run.row + south - y) * width + east - x
+          gains[start + run.from] += 1
+          gains[start + run.to] -= 1
+        }
+      }
+
+      var count = 0
+      for gain in gains {
+        count += gain
+        most = max(most, count)
+      }
+    }
+  }
+
+  F64(most) / F64(cells.size)
+}
+
+// A disguised tracing, another chart's island, or a plain shape.
+fn any_land(model: Mask, edit rng: random.Rng) -> Mask {
+  land = match rng.below(3) {
+    0 => disguised(model, edit rng)
+    1 => Order(1 + rng.below(chart_count), :ring).model_land
+    else => example(Commission.all[rng.below(Commission.all.size)])
+  }
+
+  tossed(land, edit rng)
+}
+
+test "the search falls only a little short of one that tries every place" {
+  set_time_limit(120s)
+  var rng = random.new(each(1..=30))
+  model = Order(1 + rng.below(chart_count), :ring).model_land
+  land = any_land(model, edit rng)
+  expect likeness(land, model).is_near(best_fit(land, model, 3), 0.015)
 }

@@ -165,3 +165,47 @@ pub fn looped_tracing() -> List<List<(Int, Int)>> {
 
 // The same land, flipped from east to west.
 pub fn mirrored(land: Mask) -> Mask { shape((x, y) => land[cell_at(159 - x, y)]) }
+
+// The same land, with loops on causeways, lumps and bites put at random.
+pub fn disguised(land: Mask, edit rng: random.Rng) -> Mask {
+  middle = centroid(cells_of(land))
+  var changed = land
+  for _ in 0..1 + rng.below(2) {
+    (x, y, radius) = (rng.between(12, 148), rng.between(12, 108), rng.between(4, 11))
+    way = vec2(F64(x), F64(y)) - middle
+    match rng.below(4) {
+      0 => changed = shape((i, j) => changed[cell_at(i, j)] or is_in_disc(i, j, (x, y, radius)))
+      1 => changed = shape((i, j) => changed[cell_at(i, j)] and not is_in_disc(i, j, (x, y, 12)))
+      else => changed = shape((i, j) => {
+        from_middle = center_of(cell_at(i, j)) - middle
+        is_on_causeway = 0.0 < from_middle.dot(way) < way.length_squared()
+          and from_middle.cross(way).abs() < way.length()
+        changed[cell_at(i, j)]
+          or (not is_in_disc(i, j, (x, y, radius - 2))
+            and (is_on_causeway or is_in_disc(i, j, (x, y, radius + 1))))
+      })
+    }
+  }
+
+  changed
+}
+
+// The same land at 0.5 to 1.1 times its size, turned and perhaps flipped, anywhere on the chart.
+pub fn tossed(land: Mask, edit rng: random.Rng) -> Mask {
+  cells = cells_of(land)
+  middle = centroid(cells)
+  loop {
+    (scale, angle) = (0.5 + 0.6 * rng.float(), math.tau * rng.float())
+    (heading, flip) = (vec2(angle.cos(), angle.sin()), vec2(F64(2 * rng.below(2) - 1), 1.0))
+    place = vec2(160.0 * rng.float(), 120.0 * rng.float())
+    if cells.all(cell => {
+      cell_under(place + (center_of(cell) - middle).times(flip).rotate(heading) * scale) is not none
+    }) {
+      back = vec2(heading.x, -heading.y)
+      return mask_where(cell => {
+        from = middle + ((center_of(cell) - place) / scale).rotate(back).times(flip)
+        cell_under(from) is some(source) and land[source]
+      })
+    }
+  }
+}
