@@ -69,7 +69,7 @@ The rules are in site/src/rules. Each line below says where its own proof stops,
 - Land is scored as a Trefoil exactly when it's one island with no lagoon, has just three bays that are at least a twelfth its size, and isn't a copy. The order in which those are checked is only tested.
 - The model itself, handed back cell for cell, is refused under every commission. That takes no search.
 - No island that's scored is under a seventh of the land.
-- Apart from "Not a copy", the checklist and the refusals don't depend on the model, so they can't hint at its size. That being a copy doesn't depend on size is only tested, and the search can catch a shape at one size and miss it at another.
+- Apart from "Not a copy", the checklist and the refusals don't depend on the model, so they can't hint at its size. That being a copy doesn't depend on size is only tested, and land that's close to a limit can be caught at one size and pass at another.
 - The percentage is the miss rounded away from zero to a tenth, and the seals follow their limits exactly.
 - The pour counts each dry cell of both charts once. What's left behind is exactly the shortage, and what's left bare is exactly the surplus.
 - Changing the commission before you finish keeps the chart and its model. That the page does it this way is only tested.
@@ -101,7 +101,7 @@ The rules are in site/src/rules. Each line below says where its own proof stops,
 
 - That a number keeps its island. Checksums pin every cell of 108 charts, and two charts are compared with what the page draws. If one fails, undo the change: new checksums would break old links.
 - That there's no gauge on the screen. The page's words are compared for land that's too large, just right and too small, and each refusal's at four sizes. For one ring on three charts, the player's canvases and every element's class, style and other listed attributes are compared during a stroke, after it and after a refusal. The model's chart is compared before and after the stroke. Two voyages' first legs are compared after a refusal, in words, attributes and pixels. Canvases are read along two crossing lines and at every fifth cell, so a small mark between those could be missed.
-- Likeness: at its limit, for tracings that are moved, flipped, turned, scaled or given a spit, and at several sizes. It tries every 10°, and then slides and turns the best for as long as that helps, so it can fall a little short of the best fit.
+- Likeness: at its limit, at sizes down to one cell, and for tracings that are given spits, loops, lumps and bites and then moved, flipped, turned and scaled at random. It tries a sample of the land all over the chart at every 10°, and then slides and turns the best fits for as long as that helps. It's tested against a slow search of every slide. In a wider trial against that search, with a turn at every degree, the largest shortfall from the best fit that's been seen is 2.2% of the land.
 - Cut-up copies: at their limit, for tracings that are cut, strewn and scaled at random, for round islets on 100 charts, and against a search of every slide of two islands. In a wider trial with two and three islands, the search came within 1% of the best fit on 250 lands of 256, and was 3.6% short at worst. It moves only the five largest islands about, and drops any others into the gaps, so it falls further short on land with more islands than any commission accepts. Of 500 strewn tracings for each count, it caught all in two pieces, 499 in three, 472 in five and about half in eight.
 - The rope round the land, against a slow search.
 - That a logbook from before the Trefoil opens with the same entries, seals and findings.

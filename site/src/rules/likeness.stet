@@ -1,8 +1,12 @@
 // Catches a tracing of the model that's been cut or holed to meet a commission's counts.
 import math
 import vectors { vec2 }
-import ./grid { Mask, Point, area, cell_under, cells_of, center_of, centroid }
+import ./grid {
+  Cell, Mask, Point, area, cell_at, cell_under, cells_of, center_of, column_of, columns, row_of,
+  rows,
+}
 import ./jigsaw { coverage }
+import ./runs { Run, runs_of }
 import ./survey { islands_of }
 
 // Plain crescents, rings and the rest lie no more than about four fifths on a model.
@@ -11,10 +15,22 @@ const most_likeness = 0.82
 // Two or three round islets of a size cover less of a model than this.
 const most_coverage = 0.9
 
+// The search runs after every stroke, so it begins with a small sample of the land. That's tried at
+// this many angles, and at every spot of a grid that has about so many on the model.
 const turns = 36
+const spot_count = 180.0
+const first_sample = 200
+
+// Each round nudges the best fits so far. `sample` is how many of the land's points it looks at.
+data Round { fits: Size, sample: Size?, strides: List<F64> }
+
+const rounds = [
+  Round { fits: 48, sample: 250, strides: [2.0, 1.0] },
+  Round { fits: 10, sample: 1000, strides: [1.0] },
+  Round { fits: 2, sample: none, strides: [0.5, 0.25] },
+]
 
 // A nudge slides the land east or south by a stride of so many cells, or turns it by about as far.
-const strides = [4.0, 2.0, 1.0]
 const turn_per_cell = 0.03
 
 const nudges = [
@@ -38,48 +54,135 @@ pub fn likeness(land: Mask, model: Mask) -> F64 {
   (cells, model_cells) = (cells_of(land), cells_of(model))
   if cells.is_empty() or model_cells.is_empty() { return 0.0 }
   if land == model { return 1.0 }
-  scale = (F64(model_cells.size) / F64(cells.size)).sqrt()
-  (center, model_center) = (centroid(cells), centroid(model_cells))
-  upright = cells.map(cell => (center_of(cell) - center) * scale)
-  flipped = upright.map(offset => vec2(-offset.x, offset.y))
-  best = max(most_on(model, model_center, upright), most_on(model, model_center, flipped))
-  F64(best) / F64(cells.size)
-}
-
-// Where the land's middle is put, how far it's turned, and how many of its cells are on the model.
-data Fit { center: Point, angle: F64, count: Int }
-
-fn Fit.of(model: Mask, offsets: [Point], center: Point, angle: F64) -> Fit {
-  heading = vec2(angle.cos(), angle.sin())
-  count = offsets.count(offset => {
-    cell_under(center + offset.rotate(heading)) is some(cell) and model[cell]
-  })
-
-  Fit { center, angle, count }
-}
-
-// Tries angles all the way round, and then nudges the best for as long as that helps. A tracing may
-// lie between two of them, and a spit that's been added to it pulls its middle off the model's.
-fn most_on(model: Mask, center: Point, offsets: [Point]) -> Int {
-  var best = best_of(List.filled_by(turns, turn => {
-    Fit.of(model, offsets, center, math.tau * F64(turn) / F64(turns))
-  }))
-
-  for stride in strides {
-    loop {
-      next = best_of(nudges.map(((east, south, turn)) => {
-        angle = best.angle + stride * turn * turn_per_cell
-        Fit.of(model, offsets, best.center + vec2(east, south) * stride, angle)
-      }))
-
-      if next.count <= best.count { break }
-      best = next
+  points = points_of(cells, (F64(model_cells.size) / F64(cells.size)).sqrt())
+  sample = sample_of(points, first_sample)
+  spots = Spots.of(model_cells)
+  var fits = List<Fit>()
+  for is_flipped in [false, true] {
+    for turn in 0..turns {
+      fits.push(spots.best_fit(sample, is_flipped, math.tau * F64(turn) / F64(turns)))
     }
   }
 
-  best.count
+  for round in rounds {
+    looked_at: [Point] = if round.sample is some(size) { sample_of(points, size) } else { points }
+    fits = best(round.fits, fits).map(fit => nudged(fit.pose, looked_at, model, round.strides))
+  }
+
+  F64(best(1, fits)[0].count) / F64(points.size)
 }
 
-fn best_of(fits: [Fit]) -> Fit {
-  fits.max_by(fit => fit.count) else panic("nothing was tried")
+// Points that are evenly spread over the scaled land, measured from its middle. A cell that's
+// scaled to cover several of the model's has a point for each, or a speck would fit anywhere.
+fn points_of(cells: [Cell], scale: F64) -> List<Point> {
+  // A far-off addition would pull the centroid away from a tracing, and even off the chart.
+  middle = vec2(median(cells.map(column_of)), median(cells.map(row_of)))
+  across = max(1, scale.round().to_int_clamped())
+  parts = List.filled_by(across * across, part => {
+    vec2(F64(part % across) + 0.5, F64(part / across) + 0.5) / F64(across)
+  })
+
+  var points = List<Point>()
+  for cell in cells {
+    corner = vec2(F64(column_of(cell)), F64(row_of(cell))) - middle
+    for part in parts { points.push((corner + part) * scale) }
+  }
+
+  points
+}
+
+fn median(numbers: [Int]) -> F64 { F64(numbers.sorted()[numbers.size / 2]) }
+
+// Steps of the golden ratio don't fall in with any pattern in the land, as even steps could.
+fn sample_of(points: [Point], size: Size) -> List<Point> {
+  List.filled_by(size, i => {
+    along = F64(i) * 0.6180339887498949
+    points[((along - along.floor()) * F64(points.size)).to_int_clamped()]
+  })
+}
+
+// Where the land's middle is put, and how the land is turned about it.
+data Pose { center: Point, is_flipped: Bool, angle: F64 }
+
+// `count` is how many points lie on the model.
+data Fit { pose: Pose, count: Int }
+
+fn best(count: Size, fits: [Fit]) -> List<Fit> {
+  fits.sorted_by(fit => -fit.count)[..min(count, fits.size)]
+}
+
+// Where the land's east and south lie.
+fn axes(is_flipped: Bool, angle: F64) -> (Point, Point) {
+  (cos, sin) = (angle.cos(), angle.sin())
+  (if is_flipped { vec2(-cos, -sin) } else { vec2(cos, sin) }, vec2(-sin, cos))
+}
+
+fn Fit.of(pose: Pose, points: [Point], model: Mask) -> Fit {
+  (east, south) = axes(pose.is_flipped, pose.angle)
+  count = points.count(point => {
+    cell_under(pose.center + east * point.x + south * point.y) is some(cell) and model[cell]
+  })
+
+  Fit { pose, count }
+}
+
+// Nudges the land for as long as that helps.
+fn nudged(start: Pose, points: [Point], model: Mask, strides: [F64]) -> Fit {
+  var fit = Fit.of(start, points, model)
+  for stride in strides {
+    loop {
+      count = fit.count
+      for (east, south, turn) in nudges {
+        center = fit.pose.center + vec2(east, south) * stride
+        angle = fit.pose.angle + stride * turn * turn_per_cell
+        next = Fit.of(Pose { ..fit.pose, center, angle }, points, model)
+        if next.count > fit.count { fit = next }
+      }
+
+      if fit.count == count { break }
+    }
+  }
+
+  fit
+}
+
+// A grid over the chart whose spots are `step` cells apart. `dry` has those that are on the model.
+data Spots { step: Int, dry: List<Run> }
+
+fn Spots.of(model: [Cell]) -> Spots {
+  step = max(1, (F64(model.size) / spot_count).sqrt().round().to_int_clamped())
+  dry = model
+    .filter(cell => column_of(cell) % step == 0 and row_of(cell) % step == 0)
+    .map(cell => cell_at(column_of(cell) / step, row_of(cell) / step))
+
+  Spots { step, dry: runs_of(dry) }
+}
+
+// Each point votes for all the spots at which the land's middle would put it on the model.
+fn Spots.best_fit(self, points: [Point], is_flipped: Bool, angle: F64) -> Fit {
+  (width, height) = (columns.ceil_div(@step), rows.ceil_div(@step))
+  (east, south) = axes(is_flipped, angle)
+
+  // How many more votes each spot has than the one before it.
+  var gains = List.filled(width * height + 1, 0)
+  for point in points {
+    offset = (east * point.x + south * point.y) / F64(@step)
+    (across, down) = (offset.x.round().to_int_clamped(), offset.y.round().to_int_clamped())
+    for run in @dry {
+      (row, from, to) = (run.row - down, max(0, run.from - across), min(width, run.to - across))
+      if 0 <= row < height and from < to {
+        gains[row * width + from] += 1
+        gains[row * width + to] -= 1
+      }
+    }
+  }
+
+  var votes = 0, most = 0, winner = 0
+  for spot, gain in gains {
+    votes += gain
+    if votes > most { (most, winner) = (votes, spot) }
+  }
+
+  center = center_of(cell_at(winner % width * @step, winner / width * @step))
+  Fit { pose: Pose { center, is_flipped, angle }, count: most }
 }

@@ -1,6 +1,5 @@
 import random
 import ./commission { Commission }
-import ./grid { column_of, row_of }
 import ./order { Order, chart_count }
 import ./runs { runs_of }
 import ./shapes { crescent, discs, disguised, example, resized, ring, shape, sketch, tossed }
@@ -153,5 +152,8 @@ test "the search falls only a little short of one that tries every place" {
   var rng = random.new(each(1..=30))
   model = Order(1 + rng.below(chart_count), :ring).model_land
   land = any_land(model, edit rng)
-  expect likeness(land, model).is_near(best_fit(land, model, 3), 0.015)
+
+  // The search also turns and slides by less than that, which can gain it a little.
+  slow = best_fit(land, model, 3)
+  expect slow - 0.015 <= likeness(land, model) <= slow + 0.03
 }

@@ -196,7 +196,9 @@ test "a tracing with a loop added is a copy at any size, wherever it's put" {
     resized(land, each(0.8, 0.97, 1.03, 1.12)),
   )
 
-  expect order.judge(altered) == :refused(:no_copy)
+  // At 1.03 the lagoon happens to come out as a puddle, and that's named first.
+  expect order.inspect(altered).unmet.has(:no_copy)
+  expect order.judge(altered) is :refused(:no_copy | :wide_lagoons)
 }
 
 test "no tracing earns a seal by growing a spit, whichever way it points and however it's turned" {
