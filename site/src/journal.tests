@@ -1,0 +1,53 @@
+import random
+import test_tabs { BrowserTab, css, wait }
+import ./playing { arc, finish, open_game, sweep }
+import ./sailing { bearing, play }
+
+with test_tabs
+
+// A browser that's killed keeps its files, but its texts may go back to what they once were.
+fn crash(tab: BrowserTab, back_to: Text?, address: Str) {
+  wait(2s)
+  tab.store(:local, "logbook", back_to, is_heard: false)
+  tab.visit(address)
+  wait(1s)
+}
+
+// Each entry and each voyage, as the logbook lists it.
+fn listed(tab: BrowserTab) -> List<Text> {
+  tab.click("Logbook")
+  rows = tab.texts(css("tbody tr"))
+  tab.click("Harbor")
+  rows
+}
+
+test "a crash undoes nothing that was done to the logbook, however far back the texts go" {
+  set_time_limit(300s)
+  var rng = random.new(each(1, 2))
+  tab = open_game("/?voyage=1")
+  var texts: List<Text?> = [none], legs = 0
+  for step, deed in [0] + rng.sample([0, 0, 1, 2], 4) {
+    match deed {
+      0 => {
+        legs += 1
+        play(tab, legs)
+      }
+      1 => {
+        tab.visit("/?chart={10 + step}&shape=ring")
+        sweep(tab, arc(45.0))
+        finish(tab)
+      }
+      else => {
+        tab.click("Logbook")
+        tab.click("Strike out no. 1")
+        tab.click("Strike it out")
+      }
+    }
+
+    (rows, text) = (listed(tab), tab.stored(:local, "logbook"))
+    crash(tab, texts[rng.below(texts.size)], "/?voyage=1")
+    expect listed(tab) == rows and tab.is_visible("Chart {legs + 1}")
+    expect bearing(tab) == "Voyage 1 Leg {legs + 1} of 6, {[100, 196, 289][legs - 1]} points"
+    texts.push(text)
+  }
+}
