@@ -29,6 +29,7 @@ It's written in Stet, whose pages are experimental, and it has been tried only i
 - A miss of up to 2% earns a gold seal, 6% silver and 12% bronze. A miss is shown rounded away from zero.
 - Only the first try at a chart is logged. Any later one is practice, even if the entry has been struck out. A logbook that was saved before it remembered such charts doesn't know them, and may log them again.
 - The logbook stays in the browser. Unfinished land isn't saved, so the browser asks before the page is left or reloaded.
+- A game that was finished two seconds before a crash outlasts it, and so does striking one out. Each save is copied to a spare among the browser's files, and the page says so if it can't be. Whatever only the spare has comes back a moment after the page opens, and a voyage then moves on past those legs, unless there's already sand in the water.
 - To inflate an estimate is to make you stop short. You stop when your land looks equal to the model, so whatever makes your own land look larger shows as a shortage. The logbook doesn't weigh the model's coast.
 - The findings go by a fixed coast for each commission, since land that's left too thin has a longer coast for that reason alone. Against a round island of the same area, those are Crescent 2.0×, Ring 2.4×, Three islets 1.9×, Serpent 2.5×, Spectacles 2.8×, Twins 1.6×, Two atolls 3.2×, Trefoil 1.8× and Compass rose 2.1×. They won't suit every player's drawing. The plot puts each game at its commission's figure, and the table has the game's own coast.
 - Effects and margins are those of ordinary least squares on that figure and on having a lagoon, so that neither is blamed for the other. That takes several shapes, and a few games of two whose figures are only 0.1 apart won't do. A habit is named only if it's over 1% and outside its 90% margin of error. So a player with no habit gets a "Yes" to a given question in about one logbook in twenty, and "Just the opposite" as often.
@@ -77,6 +78,7 @@ The rules are in site/src/rules. Each line below says where its own proof stops,
 **The logbook**
 
 - It never has a chart twice. A new chart's entry goes at the end, and a later try changes nothing, whatever has been struck out meanwhile. Striking one out leaves just the others, unchanged and in order.
+- Taking in the spare copy changes no scored leg, and brings each voyage at least as far as the spare had it. Afterwards the charts that have had their first try are exactly those that had in either copy. That the entries and the legs come back as they were is only tested.
 - A commission's best seal is the best that its entries earned.
 - The average miss lies between the best and the worst that are shown. That it's their mean is only tested.
 - Two games of one commission are judged by the same coast, whatever happened in them. The figures themselves are only tested.

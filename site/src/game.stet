@@ -114,6 +114,13 @@ pub fn sail_on() {
   window.scroll_to(0, 0)
 }
 
+// A leg that a crash had taken comes back a moment after the page opens.
+task skip_recovered_legs {
+  await until journal.has_opened
+  current = @passage else return
+  if current.stage != journal.book.stage(current.number) and not dredger.has_sand { sail_on() }
+}
+
 // A score to beat belongs to its own voyage, and is dropped for any other.
 pub fn embark(number: VoyageNumber) {
   if @passage?.number != number {

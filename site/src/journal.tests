@@ -51,3 +51,28 @@ test "a crash undoes nothing that was done to the logbook, however far back the 
     texts.push(text)
   }
 }
+
+test "two tabs that open after a crash both go on from the leg that it took, and lose nothing" {
+  set_time_limit(180s)
+  first = open_game("/?voyage=1")
+  play(first, 1)
+  crash(first, none, "/?voyage=1")
+  second = open_game("/?chart=10&shape=ring")
+  sweep(second, arc(45.0))
+  play(first, 2)
+  finish(second)
+  crash(second, none, "/?voyage=1")
+  expect bearing(second) == "Voyage 1 Leg 3 of 6, 196 points" and listed(second).size == 4
+}
+
+test "a damaged spare copy costs nothing, and the next save replaces it" {
+  set_time_limit(180s)
+  tab = open_game("/?voyage=1")
+  play(tab, 1)
+  wait(2s)
+  tab.store_file(spare_key, each("waterlogged".bytes, [0xff, 0xfe]))
+  tab.reload()
+  play(tab, 2)
+  crash(tab, none, "/?voyage=1")
+  expect bearing(tab) == "Voyage 1 Leg 3 of 6, 196 points"
+}

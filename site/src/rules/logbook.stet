@@ -132,6 +132,31 @@ pub fn Logbook.strike_out(edit self, chart: ChartNumber) {
   @struck_out.push(chart)
 }
 
+// Takes in whatever has been done in another copy of this logbook, and undoes nothing.
+pub fn Logbook.catch_up(edit self, other: Logbook) {
+  // No chart gets a second first try, and none loses its first.
+  claim every chart: ChartNumber {
+    @has_logged(chart) == (old @has_logged(chart) or other.has_logged(chart))
+  }
+
+  // No voyage is left behind where it had got to in the other.
+  claim every begun in other.voyages { @legs_of(begun.number).size >= begun.legs.size }
+
+  for entry in other.entries { _ = @add(entry) }
+  for chart in other.struck_out {
+    @strike_out(chart)
+    if not @has_logged(chart) { @struck_out.push(chart) }
+  }
+
+  for begun in other.voyages { @extend_voyage(begun) }
+}
+
+fn Logbook.extend_voyage(edit self, other: Voyage) {
+  at = @voyages.find_where(begun => begun.number == other.number) else return @voyages.push(other)
+  scored = @voyages[at].legs.size
+  if scored < other.legs.size { @voyages[at].legs += other.legs[scored..] }
+}
+
 pub fn Logbook.best_seal(self, commission: Commission) -> Seal? {
   // The seal was earned on this commission, and no better one was.
   claim if result is not none {

@@ -129,6 +129,30 @@ test "a leg keeps the points of the first try at its chart, whatever is done aft
   }
 }
 
+fn Logbook.make(edit self, move: Move) {
+  match move {
+    :sail_on(number, land) => _ = @sail(number, LegIndex.of(@legs_of(number).size) else 0, land)
+    :behind(number, leg, land) => _ = @sail(number, leg, land)
+    :play_freely(number, leg) => _ = @add(entry(chart_of(number, leg), :ring, 1000))
+    :strike_out(number, leg) => @strike_out(chart_of(number, leg))
+    :reopen => {}
+  }
+}
+
+test "whichever of two copies is behind, catching up gives the later one" (
+  before: List<Move>,
+  since: List<Move>,
+) {
+  var earlier = Logbook()
+  for move in before { earlier.make(move) }
+  var later = copy earlier
+  for move in since { later.make(move) }
+  var behind = copy earlier, ahead = copy later
+  behind.catch_up(later)
+  ahead.catch_up(earlier)
+  expect behind == later and ahead == later
+}
+
 // Voyages 3, 1 and 2, each with its first leg scored.
 fn three_begun() -> Logbook {
   var book = Logbook()
