@@ -2,8 +2,7 @@
 import math
 import vectors { vec2 }
 import ./grid {
-  Cell, Mask, Point, area, cell_at, cell_under, cells_of, center_of, column_of, columns, row_of,
-  rows,
+  Cell, Mask, Point, area, cell_at, cell_under, cells_of, column_of, columns, row_of, rows,
 }
 import ./jigsaw { coverage }
 import ./runs { Run, runs_of }
@@ -95,9 +94,11 @@ fn median(numbers: [Int]) -> F64 { F64(numbers.sorted()[numbers.size / 2]) }
 
 // Steps of the golden ratio don't fall in with any pattern in the land, as even steps could.
 fn sample_of(points: [Point], size: Size) -> List<Point> {
+  require points.size > 0
+
   List.filled_by(size, i => {
     along = F64(i) * 0.6180339887498949
-    points[((along - along.floor()) * F64(points.size)).to_int_clamped()]
+    points[((along - along.floor()) * F64(points.size)).to_int_clamped(0, points.size - 1)]
   })
 }
 
@@ -147,7 +148,7 @@ fn nudged(start: Pose, points: [Point], model: Mask, strides: [F64]) -> Fit {
 }
 
 // A grid over the chart whose spots are `step` cells apart. `dry` has those that are on the model.
-data Spots { step: Int, dry: List<Run> }
+data Spots { step: Int, dry: List<Run> } where step >= 1
 
 fn Spots.of(model: [Cell]) -> Spots {
   step = max(1, (F64(model.size) / spot_count).sqrt().round().to_int_clamped())
@@ -183,6 +184,6 @@ fn Spots.best_fit(self, points: [Point], is_flipped: Bool, angle: F64) -> Fit {
     if votes > most { (most, winner) = (votes, spot) }
   }
 
-  center = center_of(cell_at(winner % width * @step, winner / width * @step))
+  center = vec2(F64(winner % width * @step) + 0.5, F64(winner / width * @step) + 0.5)
   Fit { pose: Pose { center, is_flipped, angle }, count: most }
 }

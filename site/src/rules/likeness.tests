@@ -1,5 +1,6 @@
 import random
 import ./commission { Commission }
+import ./grid { center_of }
 import ./order { Order, chart_count }
 import ./runs { runs_of }
 import ./shapes { crescent, discs, disguised, example, resized, ring, shape, sketch, tossed }

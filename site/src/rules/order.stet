@@ -122,11 +122,28 @@ proof fn fair_shares_are_large(islands: [Region]) {
 pub proof fn trefoil_has_four_terms(order: Order, land: Mask) {
   require order.commission == :trefoil
 
-  claim (order.judge(land) is :scored(_))
-    == (islands_of(land).size == 1
-      and lagoons_of(land).is_empty()
-      and survey(land).bays.count(bay => 12 * bay.size >= area(land)) == 3
-      and not is_copy(land, order.model_land))
+  claim if order.judge(land) returns verdict {
+    (verdict is :scored(_))
+      == (islands_of(land).size == 1
+        and lagoons_of(land).is_empty()
+        and survey(land).bays.count(bay => 12 * bay.size >= area(land)) == 3
+        and not is_copy(land, order.model_land))
+  }
+
+  if order.judge(land) returns verdict {
+    found = survey(land)
+    copied = is_copy(land, order.model_land)
+    unbroken_trefoil(found, copied)
+    prove (verdict is :scored(_)) == Commission.trefoil.unmet_terms(found, copied).is_empty()
+  }
+}
+
+proof fn unbroken_trefoil(found: Survey, copied: Bool) {
+  claim Commission.trefoil.unmet_terms(found, copied).is_empty()
+    == (found.islands.size == 1
+      and found.lagoons.is_empty()
+      and found.bays.count(bay => 12 * bay.size >= found.area) == 3
+      and not copied)
 }
 
 // There's no gauge. Until there's a score, the model makes no difference to anything that the
