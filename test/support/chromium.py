@@ -93,6 +93,27 @@ class Browser:
         }}""")
         self.settle()
 
+    def wait_for_files(self):
+        """Two seconds is as long as a save may take."""
+        time.sleep(2)
+        self.settle()
+
+    def has_stored(self, text):
+        """Whether it's whole under some key, among the site's texts or in any of its databases."""
+        return self.run(f"""(async text => {{
+            const done = request => new Promise(ok => request.onsuccess = () => ok(request.result))
+            const values = Object.values(localStorage)
+            for (const {{ name }} of await indexedDB.databases()) {{
+                const base = await done(indexedDB.open(name))
+                for (const store of base.objectStoreNames) {{
+                    values.push(...await done(base.transaction(store).objectStore(store).getAll()))
+                }}
+                base.close()
+            }}
+            const read = value => value.body ? new Blob([value.body]).text() : value
+            return (await Promise.all(values.map(read))).includes(text)
+        }})({json.dumps(text)})""")
+
     def picture(self, selector):
         """What the screen shows there, as a PNG in base64."""
         box = self.box(selector)
