@@ -93,11 +93,6 @@ class Browser:
         }}""")
         self.settle()
 
-    def wait_for_files(self):
-        """Two seconds is as long as a save may take."""
-        time.sleep(2)
-        self.settle()
-
     def has_stored(self, text):
         """Whether it's whole under some key, among the site's texts or in any of its databases."""
         return self.run(f"""(async text => {{
