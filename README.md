@@ -30,6 +30,7 @@ It's written in Stet, whose pages are experimental, and it has been tried only i
 - Only the first try at a chart is logged. Any later one is practice, even if the entry has been struck out. A logbook that was saved before it remembered such charts doesn't know them, and may log them again.
 - The logbook stays in the browser. Unfinished land isn't saved, so the browser asks before the page is left or reloaded.
 - A game that was finished two seconds before a crash outlasts it, and so does striking one out. Each save is copied to a spare among the browser's files, and the page says so if it can't be. Whatever only the spare has comes back a moment after the page opens, and a voyage then moves on past those legs, unless there's already sand in the water.
+- Damage never stops a save. The next save keeps all that could be read, and sets the old text aside whole in the browser's storage. It's under `logbook.replaced` for as long as there's room beside the logbook, and otherwise in a file under `logbook.damaged/`. If there's no room for that either, the page says that no copy was kept.
 - To inflate an estimate is to make you stop short. You stop when your land looks equal to the model, so whatever makes your own land look larger shows as a shortage. The logbook doesn't weigh the model's coast.
 - The findings go by a fixed coast for each commission, since land that's left too thin has a longer coast for that reason alone. Against a round island of the same area, those are Crescent 2.0×, Ring 2.4×, Three islets 1.9×, Serpent 2.5×, Spectacles 2.8×, Twins 1.6×, Two atolls 3.2×, Trefoil 1.8× and Compass rose 2.1×. They won't suit every player's drawing. The plot puts each game at its commission's figure, and the table has the game's own coast.
 - Effects and margins are those of ordinary least squares on that figure and on having a lagoon, so that neither is blamed for the other. That takes several shapes, and a few games of two whose figures are only 0.1 apart won't do. A habit is named only if it's over 1% and outside its 90% margin of error. So a player with no habit gets a "Yes" to a given question in about one logbook in twenty, and "Just the opposite" as often.
@@ -97,7 +98,7 @@ The rules are in site/src/rules. Each line below says where its own proof stops,
 ## What's checked as it runs
 
 - No model suits any of the first eight commissions. That's proved, but only because each model is checked as it's made, and thrown away if it does.
-- A saved logbook is checked as it's read. An entry that's damaged or repeats a chart is left out, and so is a voyage that's damaged or repeats a number, and everything if the text has no list of entries. A damaged entry's chart counts as struck out, if its number can be read or it's a scored leg's. That, and that the sound ones are kept, are only tested. The logbook says that it's damaged until the next save, which sets the old text aside in the browser's storage.
+- A saved logbook is checked as it's read. An entry that's damaged or repeats a chart is left out, and so is a voyage that's damaged or repeats a number, and everything if the text has no list of entries. A damaged entry's chart counts as struck out, if its number can be read or it's a scored leg's. That, and that the sound ones are kept, are only tested. The logbook says that it's damaged until the next save.
 
 ## What's only tested
 

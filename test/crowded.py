@@ -21,46 +21,35 @@ rooms = [2 * game_size + 100, len(sound) + 100, len(sound) + game_size + 100, 4 
 
 def leave_room(browser, room):
     browser.run(f"""{{
-        let size = 0
-        for (let step = 1 << 23; step; step >>= 1) {{
-            try {{ localStorage.filler = "x".repeat(size + step); size += step }} catch {{}}
-        }}
-        localStorage.filler = "x".repeat(size - {room})
+        const used = Object.entries(localStorage).flat().join("").length + "filler".length
+        localStorage.filler = "x".repeat(5 * 2 ** 20 - used - {room}); 0
     }}""")
 
 
-def clear(browser):
-    browser.send("Page.navigate", url="about:blank")
-    browser.send("Storage.clearDataForOrigin", origin=browser.origin, storageTypes="all")
-
-
-def play_twice(browser, texts, entries, voyages, has_files=True):
-    is_kept = play(browser, 3, texts)
-    is_kept = play(browser, 2, texts if is_kept else []) and is_kept
-    assert is_kept or not has_files, "the old text was thrown away, though there was room"
-    expect_logbook(browser, entries + 2, voyages)
-
-
-with open_browser() as browser:
-    for (text, entries, voyages), room in itertools.product(damages, rooms):
-        print(f"{entries} entries can be read, and there's room for {room} characters")
-        open_with(browser, text)
-        leave_room(browser, room)
-        play_twice(browser, [text], entries, voyages)
-        clear(browser)
-
-    # What was set aside after earlier damage neither stops a save nor is lost to later damage.
-    earlier = {"logbook.unread": cut_short(logbook(2)), "logbook.replaced": with_bad_entry(logbook(2))}
-    for room in [0, 10 * len(sound)]:
-        open_with(browser, with_bad_entry(sound))
-        browser.run(f"Object.assign(localStorage, {json.dumps(earlier)}); 0")
-        leave_room(browser, room)
-        play_twice(browser, [with_bad_entry(sound), *earlier.values()], 5, 1)
-        clear(browser)
-
-for (text, entries, voyages), room in zip(damages, rooms):
+def play_twice(damage, room, set_aside={}, has_files=True):
+    text, entries, voyages = damage
+    print(f"{entries} entries can be read, and there's room for {room} characters")
     with open_browser() as browser:
-        browser.send("Storage.overrideQuotaForOrigin", origin=browser.origin, quotaSize=1)
+        if not has_files:
+            browser.send("Storage.overrideQuotaForOrigin", origin=browser.origin, quotaSize=1)
         open_with(browser, text)
+        browser.run(f"Object.assign(localStorage, {json.dumps(set_aside)}); 0")
         leave_room(browser, room)
-        play_twice(browser, [text], entries, voyages, has_files=False)
+        texts = [text, *set_aside.values()]
+        is_kept = play(browser, 3, texts)
+        is_kept = play(browser, 2, texts if is_kept else []) and is_kept
+        assert is_kept or not has_files, "the old text was thrown away, though there was room"
+        assert browser.run("JSON.parse(localStorage.logbook).entries.length") == entries + 2
+        expect_logbook(browser, entries + 2, voyages)
+
+
+for damage, room in itertools.product(damages, rooms):
+    play_twice(damage, room)
+
+for damage, room in zip(damages, rooms):
+    play_twice(damage, room, has_files=False)
+
+# What was set aside after earlier damage neither stops a save nor is lost to later damage.
+earlier = {"logbook.unread": cut_short(logbook(2)), "logbook.replaced": with_bad_entry(logbook(2))}
+for room in [0, 10 * len(sound)]:
+    play_twice(damages[1], room, set_aside=earlier)

@@ -41,3 +41,11 @@ with open_browser() as browser:
     wait_until(
         lambda: browser.texts("tbody td:nth-child(7)") == ["+23.6%", "+1.8%", "0.0%"],
         "a game is missing from the logbook", seconds=10)
+
+with open_browser() as browser:
+    browser.send("Storage.overrideQuotaForOrigin", origin=browser.origin, quotaSize=1)
+    browser.visit("/?chart=2&shape=ring")
+    play(browser, "Medium nozzle", ring)
+    wait_until(
+        lambda: "a crash could still undo" in browser.texts("body")[0],
+        "there was no room for a spare copy, and the page didn't say so")

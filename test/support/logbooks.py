@@ -53,7 +53,7 @@ def expect_logbook(browser, entries, voyages, is_damaged=False):
     browser.visit("/")
     browser.click("Logbook")
     shown = browser.texts(".logbook")[0]
-    assert (f"Of {entries} commission" if entries else "Nothing is logged") in shown, shown[:200]
+    assert (f"Of {entries:,} commission" if entries else "Nothing is logged") in shown, shown[:200]
     assert ("is damaged" in shown) == is_damaged, shown[:200]
     if voyages > 10:
         assert f"of {voyages}" in browser.texts(".voyages")[0], browser.texts(".voyages")
