@@ -17,6 +17,7 @@ It's written in Stet, whose pages are experimental, and it has been tried only i
 
 - Area is the exact count of dry cells. Shallows and enclosed water are never land.
 - Both charts are 160 by 120 cells, and are always drawn at the same size.
+- If the browser restarts its graphics, both charts are drawn again by themselves, and the game goes on.
 - A chart's number always gives the same island, since links and logbooks rely on it. Most charts pass over an island that's too small or would suit one of the first eight commissions, so changing one of their terms can break this, as changing the generator can. The Trefoil came later and has no say, so about one model in four has its three deep bays, and a tracing of that is refused only as a copy.
 - There's no gauge. Until the score, nothing that's written, drawn or styled tells of the size that's wanted, and being a copy doesn't depend on size.
 - Shape is checked before size. A refusal shows no area, costs nothing and isn't logged.

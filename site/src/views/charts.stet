@@ -3,6 +3,7 @@ import browser
 import vectors { vec2 }
 import ../dredger
 import ../game
+import ../graphics
 import ../helm
 import ../paint/marks
 import ../paint/pouring
@@ -22,7 +23,7 @@ pub view Charts() {
 
 view ModelChart() {
   task paint {
-    restart on game.order, game.pour
+    restart on game.order, game.pour, graphics.canvases_restored
 
     await next_draw()
     await paint_model(document.element("canvas#model"))
@@ -42,7 +43,11 @@ view ModelChart() {
 
 view WaterChart() {
   task paint {
-    restart on dredger.bed, dredger.is_pumping, game.order.commission, game.pour
+    restart on dredger.bed,
+      dredger.is_pumping,
+      game.order.commission,
+      game.pour,
+      graphics.canvases_restored
 
     await next_draw()
     await paint_water(document.element("canvas#water"))

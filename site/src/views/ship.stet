@@ -1,6 +1,7 @@
 // The dredger has a clear sheet over the player's chart, so it can move without redrawing the land.
 import browser
 import ../dredger
+import ../graphics
 import ../paint/sheet
 import ../paint/ship as picture
 import ../rules/grid { center_of }
@@ -27,7 +28,12 @@ pub view Ship() {
   }
 
   task paint {
-    restart on @x, @seconds, dredger.aim, dredger.jet, dredger.is_pumping
+    restart on @x,
+      @seconds,
+      dredger.aim,
+      dredger.jet,
+      dredger.is_pumping,
+      graphics.canvases_restored
 
     await next_draw()
     sheet.paint_in_cells(document.element("canvas#ship"), pen => {
