@@ -9,6 +9,8 @@ scores = [{"model_area": 2000, "built_area": area} for area in [2000, 2100, 2200
 book = {"entries": [
     {"chart": 21 + i, "commission": commission, "score": scores[i], "coast": 600, "lagoons": 0}
     for i, commission in enumerate(["crescent", "ring", "three_islets"])]}
+legs = [{"score": score, "is_practice": False, "sketch": ""} for score in scores]
+book["voyages"] = [{"number": 1, "legs": legs}, {"number": 2, "legs": legs * 2}]
 
 
 def pixels(browser, selector):
@@ -43,6 +45,16 @@ def expect_unlike(browser, selectors):
         assert unlike >= 20, f"{one} looks like {other}"
 
 
+def expect_every_mark(browser):
+    """An element that has a size but nothing in it is there to be seen, wherever it is."""
+    marks = browser.run("""[...document.querySelectorAll("main :is(span, div, i):empty")]
+        .filter(mark => mark.offsetWidth > 2 && mark.offsetHeight > 2)
+        .map((mark, i) => [mark.dataset.mark = i, mark.parentElement.outerHTML.slice(0, 80)])""")
+    assert marks
+    for number, place in marks:
+        assert ink(browser, f'[data-mark="{number}"]') > 20, f"a mark is blank in {place}"
+
+
 def set_contrast(browser, scheme):
     browser.send("Emulation.setEmulatedMedia", features=[
         {"name": "forced-colors", "value": "active"},
@@ -63,3 +75,12 @@ with open_browser() as browser:
             fine, medium, broad = [ink(browser, f'[aria-label="{name}"] > *') for name in nozzles]
             assert 20 < fine < medium < broad, f"the dots have {fine}, {medium} and {broad} pixels"
         expect_unlike(browser, seals)
+
+        # The same goes for a seal on the chosen commission, and on a voyage's route.
+        for address in ["/?chart=3&shape=crescent", "/?chart=3&shape=ring", "/?voyage=1"]:
+            browser.visit(address)
+            expect_unlike(browser, seals)
+            expect_every_mark(browser)
+
+        browser.visit("/?voyage=2")
+        expect_every_mark(browser)
