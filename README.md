@@ -29,6 +29,7 @@ It's written in Stet, whose pages are experimental, and it has been tried only i
 - Land of two or more islands is also a copy if, once it's all been scaled to the model's area, its islands can each be slid, with no turning or flipping, to cover over 90% of the model between them. They may overlap, but a cell that's covered twice counts once. This has two limits: the search may fall a little short of the best fit, and a tracing that's both cut and turned may pass.
 - A miss of up to 2% earns a gold seal, 6% silver and 12% bronze. A miss is shown rounded away from zero.
 - Only the first try at a chart is logged. Any later one is practice, even if the entry has been struck out. A logbook that was saved before it remembered such charts doesn't know them, and may log them again.
+- In high contrast, the seals on the commissions and on a voyage's route keep their colors, and are numbered 1 for gold, 2 for silver and 3 for bronze.
 - The logbook stays in the browser. Unfinished land isn't saved, so the browser asks before the page is left or reloaded.
 - A game that was finished two seconds before a crash outlasts it, and so does striking one out. Each save is copied to a spare among the browser's files, and the page says so if it can't be. Whatever only the spare has comes back a moment after the page opens, and a voyage then moves on past those legs, unless there's already sand in the water.
 - Damage never stops a save. The next save keeps all that could be read, and sets the old text aside whole in the browser's storage. It's under `logbook.replaced` for as long as there's room beside the logbook, and otherwise in a file under `logbook.damaged/`. If there's no room for that either, the page says that no copy was kept.

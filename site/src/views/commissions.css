@@ -36,6 +36,24 @@ h2 span { font-size: 0.8em; font-weight: 400 }
   background: var(--seal);
 }
 
+/* In high contrast a seal keeps its metal, and has its place too, so as not to rely on color. */
+@media (forced-colors: active) {
+  .earned {
+    forced-color-adjust: none;
+    box-sizing: border-box;
+    width: 18px;
+    height: 18px;
+    border: 1px solid CanvasText;
+    color: black;
+    font: 700 13px / 16px sans-serif;
+    text-align: center;
+  }
+
+  .earned.seal-gold::before { content: "1" / "" }
+  .earned.seal-silver::before { content: "2" / "" }
+  .earned.seal-bronze::before { content: "3" / "" }
+}
+
 .terms { display: flex; flex-wrap: wrap; gap: 0.2rem 1rem; margin: 0; padding: 0; list-style: none; font-weight: 500 }
 .terms li { display: flex; align-items: center; gap: 0.3rem; margin: 0 }
 .terms span { display: flex }

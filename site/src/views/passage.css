@@ -41,3 +41,7 @@ span { font-size: 0.85rem; color: var(--muted-foreground) }
   .route li { flex-basis: auto; font-size: 0.68rem }
   .warning { padding: 0.3rem 0.6rem; font-size: 0.85rem }
 }
+
+@media (forced-colors: active) {
+  .route [aria-current] { outline: 2px solid Highlight }
+}

@@ -41,3 +41,7 @@ dd small { font-size: 0.9rem; font-weight: 400 }
   dt { font-size: 0.75rem }
   dd { font-size: 1.1rem }
 }
+
+@media (forced-colors: active) {
+  .wax { forced-color-adjust: none }
+}

@@ -100,3 +100,8 @@ h3 { grid-area: name; font-size: 1.15rem }
   text { font-size: 12px }
   .offers > :global(*) { flex: 1 0 40% }
 }
+
+@media (forced-colors: active) {
+  .insignia span { background: CanvasText }
+  .seal:not(.seal-none)::before { forced-color-adjust: none }
+}
