@@ -6,7 +6,7 @@ Press and sweep on your water to spray, and choose Dredge to take sand away. Wit
 
 The page opens on free play. "Today's voyage" is six commissions that are the same for everyone, for points, a rank and a total that you can dare a friend to beat.
 
-It's written in Stet, whose pages are experimental, and it has been tried only in Chromium. It needs Node 22.15 or later, and its page tests need Chromium.
+It's written in Stet, whose pages are experimental, and it has been tried only in Chromium. It needs Node 22.15 or later, and its page tests need Chromium. The scripts in test/ need Python 3 as well.
 
     stet run --watch                  # serves the page, and prints its address
     stet prove --thorough             # proves the claims
@@ -22,11 +22,11 @@ It's written in Stet, whose pages are experimental, and it has been tried only i
 - There's no gauge. Until the score, nothing that's written, drawn or styled tells of the size that's wanted, and being a copy doesn't depend on size.
 - Shape is checked before size. A refusal shows no area, costs nothing and isn't logged.
 - Free play has nine commissions, which go round as Crescent, Ring, Three islets, Serpent, Spectacles, Twins, Two atolls, Trefoil and Compass rose. A Trefoil is one island with no lagoon and exactly three deep bays, and isn't a copy, checked in that order.
-- Shapes are judged by counts of islands, lagoons and deep bays. So a V passes as a crescent, a Y, a T or a clover leaf may pass as a trefoil, and both lagoons of Two atolls may be in one island. A T needs a dip in its bar, since a straight one leaves only two bays.
+- Shapes are judged by counts of islands, lagoons and deep bays. So a V passes as a crescent, a Y, a T or a clover leaf may pass as a trefoil, and both lagoons of Two atolls may be in one island.
 - Dry cells that meet at a corner are one island, and water can't pass between them. A lagoon is any water that's cut off from the chart's edge, which is always sea. Even one cell counts as an island or a lagoon.
 - No island may be over three times another, and each lagoon has to be at least a twelfth the size of the land. A bay is deep if it's a quarter the size of the land, divided by the number of bays ordered.
 - Land is a copy if over 82% of it lies on the model, once it's been scaled to the same area, and moved, turned or flipped as one piece.
-- Land of two or more islands is also a copy if, once it's all been scaled to the model's area, its islands can each be slid, with no turning or flipping, to cover over 90% of the model between them. They may overlap, but a cell that's covered twice counts once. This has two limits: the search may fall a little short of the best fit, and a tracing that's both cut and turned may pass.
+- Land of two or more islands is also a copy if, once it's all been scaled to the model's area, its islands can each be slid, with no turning or flipping, to cover over 90% of the model between them. They may overlap, but a cell that's covered twice counts once.
 - A miss of up to 2% earns a gold seal, 6% silver and 12% bronze. A miss is shown rounded away from zero.
 - Only the first try at a chart is logged. Any later one is practice, even if the entry has been struck out. A logbook that was saved before it remembered such charts doesn't know them, and may log them again.
 - In high contrast, the seals on the commissions and on a voyage's route keep their colors, and are numbered 1 for gold, 2 for silver and 3 for bronze.
@@ -51,13 +51,23 @@ It's written in Stet, whose pages are experimental, and it has been tried only i
 - A damaged voyage is left out, and costs no entry or other voyage. It starts again at its first leg, and the charts that it had scored are practice. If that happens while a later leg is in hand, that leg is logged but earns nothing.
 - The summary's dare links to `?voyage=V&beat=T`, and a leg has no dare of its own. T is ignored unless it's a whole number from 0 to 600. It's kept only in the address, so it outlasts a reload, but not leaving the voyage.
 
+**Limits**
+
+- Both searches for a copy may fall a little short of the best fit. The largest shortfall that's been seen is 2.4% of the land as one piece, and 3.6% of the model for two or three islands.
+- A cut tracing may pass if it's turned or mirrored, or if its pieces are joined by a thread.
+- A plain shape is now and then refused as a copy, and the plumper it is, the more often.
+- Trouble with one commission can be reported as a habit with coasts or lagoons.
+- A logbook that's cut short loses its entries, unless the spare copy has them. There's no spare until this version of the page has saved.
+- A game whose save failed is forgotten at a reload, and its chart gets another first try.
+- A T with a straight bar is no Trefoil, since it has only two bays. A page from before the Trefoil can't read its entries.
+
 ## What's proved
 
 The rules are in site/src/rules. Each line below says where its own proof stops, and three gaps are shared:
 
 - No proof rules out a hang or a crash, or says what the page draws.
 - Spotting a copy is only tested. It's done by a search, which can miss some tracings. So "a copy" below means land that the search finds to be one.
-- Saving the logbook and reading it back are only tested. If a save fails, a reload forgets that game, and its chart gets another first try.
+- Saving the logbook, copying it to the spare, setting a damaged one aside and reading it back are only tested.
 
 **Measuring**
 
@@ -86,7 +96,7 @@ The rules are in site/src/rules. Each line below says where its own proof stops,
 - The average miss lies between the best and the worst that are shown. That it's their mean is only tested.
 - Two games of one commission are judged by the same coast, whatever happened in them. The figures themselves are only tested.
 - A habit is named exactly when it's over 1% and outside its margin. Nothing is measured from under five games, and a lagoon's effect takes at least six, with two of each kind. That an effect is ever measured is only tested, and so is working out its size and margin.
-- Whatever you do, only a score that the board has just given is logged or scores a leg, and an entry is struck out only after a yes. The game saves nothing else. These claims are in site/src/app.stet, and trust Stet's experimental model of a page. That a finished game does get logged is only tested, and so are the rest of its entry and which entry is struck out.
+- Whatever you do, only a score that the board has just given is logged or scores a leg, and an entry is struck out only after a yes. The game writes to storage only when it does one of those. These claims are in site/src/app.stet, and trust Stet's experimental model of a page. That a finished game does get logged is only tested, and so are the rest of its entry and which entry is struck out.
 
 **Voyages**
 
@@ -106,8 +116,9 @@ The rules are in site/src/rules. Each line below says where its own proof stops,
 
 - That a number keeps its island. Checksums pin every cell of 108 charts, and two charts are compared with what the page draws. If one fails, undo the change: new checksums would break old links.
 - That there's no gauge on the screen. The page's words are compared for land that's too large, just right and too small, and each refusal's at four sizes. For one ring on three charts, the player's canvases and every element's class, style and other listed attributes are compared during a stroke, after it and after a refusal. The model's chart is compared before and after the stroke. Two voyages' first legs are compared after a refusal, in words, attributes and pixels. Canvases are read along two crossing lines and at every fifth cell, so a small mark between those could be missed.
-- Likeness: at its limit, at sizes down to one cell, and for tracings that are given spits, loops, lumps and bites and then moved, flipped, turned and scaled at random. It tries a sample of the land all over the chart at every 10°, and then slides and turns the best fits for as long as that helps. It's tested against a slow search of every slide. In a wider trial against that search, with a turn at every degree, the largest shortfall from the best fit that's been seen is 2.2% of the land.
+- Likeness: at its limit, at sizes down to one cell, and for tracings that are given spits, loops, lumps and bites and then moved, flipped, turned and scaled at random. It tries a sample of the land all over the chart at every 10°, and then slides and turns the best fits for as long as that helps. It's tested against a slow search of every slide. In a wider trial against that search, with a turn at every degree, it came within 1% of the best fit on 1,924 lands of 2,000, and was 2.4% short at worst.
 - Cut-up copies: at their limit, for tracings that are cut, strewn and scaled at random, for round islets on 100 charts, and against a search of every slide of two islands. In a wider trial with two and three islands, the search came within 1% of the best fit on 250 lands of 256, and was 3.6% short at worst. It moves only the five largest islands about, and drops any others into the gaps, so it falls further short on land with more islands than any commission accepts. Of 500 strewn tracings for each count, it caught all in two pieces, 499 in three, 472 in five and about half in eight.
+- What only a real browser shows, by the scripts in test/. They kill it two seconds after a score, restart its graphics at each stage of a game, and read the screen in dark and light high contrast. They save over logbooks of up to 250 voyages, and over three kinds of damage with several amounts of room.
 - The rope round the land, against a slow search.
 - That a logbook from before the Trefoil opens with the same entries, seals and findings.
 - The jet, the length of a coast, and that making a model comes to an end with one ragged island.
@@ -117,6 +128,6 @@ The rules are in site/src/rules. Each line below says where its own proof stops,
 
 ## The code
 
-In site/src, rules/ has no state or views, paint/ draws on canvases, and views/ has the markup. The state is in game.stet, dredger.stet, helm.stet and journal.stet, and gangway.stet has the ways into a voyage and out of one.
+In site/src, rules/ has no state or views, paint/ draws on canvases, and views/ has the markup. The state is in game.stet, dredger.stet, helm.stet and journal.stet, and gangway.stet has the ways into a voyage and out of one. graphics.stet hears when the canvases have to be painted again.
 
-It uses Stet's look, icons, data table, tabs, dialog, toasts, tooltips, shortcuts and undo. It leaves out extra/zoomable and extra/panes, since zooming or resizing one chart would break the shared scale. There's no part for plots, so the logbook's is plain SVG. The summary's legs are pictures with captions, in a fixed order, so they're a list and not a data table.
+It uses Stet's look, icons, data table, tabs, dialog, toasts, tooltips, shortcuts and undo. It leaves out extra/zoomable and extra/panes, since zooming or resizing one chart would break the shared scale. The logbook is a storage slot with a spare file, and isn't in the `:unsent` area or in records, since those would mean moving logbooks that nearly fill the browser's room. There's no part for plots, so the logbook's is plain SVG. The summary's legs are pictures with captions, in a fixed order, so they're a list and not a data table.
