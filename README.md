@@ -48,7 +48,7 @@ It's written in Stet, whose pages are experimental, and it has been tried only i
 - A leg's points come only from the first try at its chart, and once it's scored, nothing that the player does changes them. If the chart has had a score outside the voyage, even one that was struck out, the leg says so beforehand, is practice and earns 0. If two tabs have the same leg, the first to finish counts. The other says that it's practice, and shows that leg's points after its own pour.
 - Striking out a leg's entry leaves its voyage as it was. A voyage is begun when its first leg is scored, and the logbook lists the last begun first. The summary offers today's voyage and "Another voyage", a random one that hasn't been begun.
 - A voyage and its entries take about 16 KB of the 5 MB that a browser allows, so there's room for some 300. When a save fails the page says so, and the voyage goes on in that tab, unsaved.
-- A damaged voyage is left out, and costs no entry or other voyage. It starts again at its first leg, and the charts that it had scored are practice. If that happens while a later leg is in hand, that leg is logged but earns nothing.
+- A damaged voyage is left out, and costs no entry or other voyage. Unless the spare copy has it, it starts again at its first leg, and the charts that it had scored are practice. If that happens while a later leg is in hand, that leg is logged but earns nothing.
 - The summary's dare links to `?voyage=V&beat=T`, and a leg has no dare of its own. T is ignored unless it's a whole number from 0 to 600. It's kept only in the address, so it outlasts a reload, but not leaving the voyage.
 
 **Limits**
