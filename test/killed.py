@@ -30,9 +30,20 @@ with open_browser() as browser:
         lambda: browser.texts(".bearing, .tally") == ["Voyage 1 Leg 3 of 6", "196 points"],
         "leg 2 was forgotten", seconds=10)
 
+    # The device is slow to read its files, so the game is finished before it has.
+    browser.send("Page.enable")
+    browser.send("Page.addScriptToEvaluateOnNewDocument", source="""
+        for (const name of ["text", "arrayBuffer", "bytes"]) {
+            const read = Blob.prototype[name]
+            Blob.prototype[name] = async function () {
+                if (location.search.includes("chart=2")) await new Promise(ok => setTimeout(ok, 2000))
+                return read.call(this)
+            }
+        }""")
     browser.visit("/?chart=2&shape=ring")
     play(browser, "Medium nozzle", ring)
-    wait_until(lambda: browser.texts(".practice"), "chart 2 got another first try")
+    wait_until(lambda: browser.texts(".verdict"), "there was no score")
+    assert browser.texts(".practice"), "chart 2 got another first try"
 
     browser.visit("/?chart=10&shape=ring")
     play(browser, "Medium nozzle", ring)
