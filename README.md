@@ -31,7 +31,7 @@ It's written in Stet, whose pages are experimental, and it has been tried only i
 - Only the first try at a chart is logged. Any later one is practice, even if the entry has been struck out. A logbook that was saved before it remembered such charts doesn't know them, and may log them again.
 - In high contrast, the seals on the commissions and on a voyage's route keep their colors, and are numbered 1 for gold, 2 for silver and 3 for bronze.
 - The logbook stays in the browser. Unfinished land isn't saved, so the browser asks before the page is left or reloaded.
-- A game that was finished two seconds before a crash outlasts it, and so does striking one out. Each save is copied to a spare among the browser's files, and the page says so if it can't be. Whatever only the spare has comes back a moment after the page opens, and a voyage then moves on past those legs, unless there's already sand in the water.
+- A game that was finished two seconds before a crash outlasts it, and so does striking one out. Each save is copied to a spare among the browser's files, and the page says so if it can't be. Whatever only the spare has comes back a moment after the page opens, and a voyage then moves on past those legs, unless there's already sand in the water. Finish waits for that moment, for up to ten seconds from the opening.
 - Damage never stops a save. The next save keeps all that could be read, and sets the old text aside whole in the browser's storage. It's under `logbook.replaced` for as long as there's room beside the logbook, and otherwise in a file under `logbook.damaged/`. If there's no room for that either, the page says that no copy was kept.
 - To inflate an estimate is to make you stop short. You stop when your land looks equal to the model, so whatever makes your own land look larger shows as a shortage. The logbook doesn't weigh the model's coast.
 - The findings go by a fixed coast for each commission, since land that's left too thin has a longer coast for that reason alone. Against a round island of the same area, those are Crescent 2.0×, Ring 2.4×, Three islets 1.9×, Serpent 2.5×, Spectacles 2.8×, Twins 1.6×, Two atolls 3.2×, Trefoil 1.8× and Compass rose 2.1×. They won't suit every player's drawing. The plot puts each game at its commission's figure, and the table has the game's own coast.

@@ -145,7 +145,11 @@ fn clear_water() {
   dredger.sail()
 }
 
-pub fn finish() {
+pub action finish() {
+  skip if running
+
+  // Until then, a chart whose score a crash had taken would seem new.
+  await until journal.has_opened
   if @score is not none { return }
   dredger.shut_jet()
   match @order.judge(dredger.settled.land()) {

@@ -98,6 +98,12 @@ task open {
   @has_opened = true
 }
 
+// Files that never answer mustn't stop the game.
+task stop_waiting {
+  await sleep(10s)
+  @has_opened = true
+}
+
 fn read_spare() {
   if @has_read_spare { return }
   match await Storage.get_file(spare_key) {
