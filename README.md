@@ -58,6 +58,7 @@ It's written in Stet, whose pages are experimental, and it has been tried only i
 - A plain shape is now and then refused as a copy, and the plumper it is, the more often.
 - Trouble with one commission can be reported as a habit with coasts or lagoons.
 - A logbook that's cut short loses its entries, unless the spare copy has them. There's no spare until this version of the page has saved.
+- If the browser's files never answer, no spare is written, and the page doesn't say so.
 - A game whose save failed is forgotten at a reload, and its chart gets another first try.
 - A T with a straight bar is no Trefoil, since it has only two bays. A page from before the Trefoil can't read its entries.
 
