@@ -31,16 +31,8 @@ with open_browser() as browser:
         "leg 2 was forgotten", seconds=10)
 
     # The device is slow to read its files, so the game is finished before it has.
-    browser.send("Page.enable")
-    browser.send("Page.addScriptToEvaluateOnNewDocument", source="""
-        for (const name of ["text", "arrayBuffer", "bytes"]) {
-            const read = Blob.prototype[name]
-            Blob.prototype[name] = async function () {
-                if (location.search.includes("chart=2")) await new Promise(ok => setTimeout(ok, 2000))
-                return read.call(this)
-            }
-        }""")
-    browser.visit("/?chart=2&shape=ring")
+    with browser.reading_files_in(seconds=2):
+        browser.visit("/?chart=2&shape=ring")
     play(browser, "Medium nozzle", ring)
     wait_until(lambda: browser.texts(".verdict"), "there was no score")
     assert browser.texts(".practice"), "chart 2 got another first try"

@@ -1,4 +1,4 @@
-import test_tabs { css, wait }
+import test_tabs { BrowserTab, css, wait }
 import ./playing { arc, begin_sweep, finish, ground_at, open_game, pixel_of, point, sweep }
 
 with test_tabs
@@ -109,6 +109,29 @@ test "the shortcuts rest while the help is open" {
   expect tab.attribute("Dredge", "aria-pressed") == "false"
   tab.press("d")
   expect tab.attribute("Dredge", "aria-pressed") == "true"
+}
+
+fn chosen_tools(tab: BrowserTab) -> List<Text> {
+  tools: List<Text> = ["Spray", "Dredge", "Fine nozzle", "Medium nozzle", "Broad nozzle"]
+  tools.filter(tool => tab.attribute(tool, "aria-pressed") == "true")
+}
+
+test "the shortcuts rest in the logbook, and a new chart keeps the nozzle but not the dredge" {
+  set_time_limit(120s)
+  tab = open_game("/?chart=3&shape=ring")
+  sweep(tab, arc(45.0))
+  tab.click("Logbook")
+  for key in ["ctrl+z", "ctrl+enter", "d", "3"] { tab.press(key) }
+  expect tab.is_visible(css(".empty")) and tab.stored(:local, "logbook") is none
+  tab.click("Harbor")
+  expect ground_at(tab, 80, 15) == :sand and chosen_tools(tab) == ["Spray", "Medium nozzle"]
+
+  for key in ["d", "3"] { tab.press(key) }
+  expect chosen_tools(tab) == ["Dredge", "Broad nozzle"]
+  finish(tab)
+  expect tab.is_visible("3.9% short")
+  tab.click("Next commission")
+  expect chosen_tools(tab) == ["Spray", "Broad nozzle"]
 }
 
 test "random steps break nothing" {

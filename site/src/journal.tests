@@ -76,3 +76,30 @@ test "a damaged spare copy costs nothing, and the next save replaces it" {
   crash(tab, none, "/?voyage=1")
   expect bearing(tab) == "Voyage 1 Leg 3 of 6, 196 points"
 }
+
+test "the spare copy brings back a logbook that's cut short, or a damaged voyage" {
+  set_time_limit(180s)
+  tab = open_game("/?voyage=1")
+  play(tab, 1)
+  tab.click("Next leg")
+  play(tab, 2)
+  wait(2s)
+  sound = tab.stored(:local, "logbook") else panic("nothing was saved")
+  damaged = each(sound.first_bytes(sound.size - 2), sound.replace(`"number":1`, `"number":"one"`))
+  tab.store(:local, "logbook", damaged)
+  tab.visit("/?voyage=1")
+  wait(1s)
+  expect bearing(tab) == "Voyage 1 Leg 3 of 6, 196 points"
+  tab.click("Logbook")
+  expect tab.texts(css(".voyages tbody tr")) == ["Voyage 1 2 of 6 196 Open"]
+  expect tab.texts(css("tbody .shape")) == ["Ring", "Crescent"] and tab.is_visible(css(".damaged"))
+
+  tab.click("Harbor")
+  play(tab, 3)
+  expect tab.is_visible("2,391 cells") and tab.is_visible("This leg earns 93 points.")
+  tab.reload()
+  expect bearing(tab) == "Voyage 1 Leg 4 of 6, 289 points"
+  tab.click("Logbook")
+  expect tab.texts(css("tbody .shape")) == ["Three islets", "Ring", "Crescent"]
+  expect tab.count(css(".damaged")) == 0 and tab.stored(:local, "logbook.replaced") == damaged
+}

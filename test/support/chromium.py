@@ -62,6 +62,21 @@ class Browser:
         self.send("Page.navigate", url=self.origin + address)
         wait_until(lambda: self.texts("h1"), "the page didn't open")
 
+    @contextlib.contextmanager
+    def reading_files_in(self, seconds):
+        """A page that's opened inside this takes so long over each file that it reads."""
+        self.send("Page.enable")
+        script = self.send("Page.addScriptToEvaluateOnNewDocument", source=f"""
+            for (const name of ["text", "arrayBuffer", "bytes"]) {{
+                const read = Blob.prototype[name]
+                Blob.prototype[name] = async function () {{
+                    await new Promise(ok => setTimeout(ok, {seconds} * 1000))
+                    return read.call(this)
+                }}
+            }}""")
+        yield
+        self.send("Page.removeScriptToEvaluateOnNewDocument", **script)
+
     def texts(self, selector):
         found = self.run(f"[...document.querySelectorAll({json.dumps(selector)})].map(e => e.innerText)")
         return [" ".join(text.split()) for text in found]

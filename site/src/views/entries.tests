@@ -2,6 +2,7 @@ import json
 import test_tabs { BrowserTab, css }
 import ../playing { arc, finish, ground_at, open_game, sweep }
 import ../rules/logbook { Logbook }
+import ../sailing { lands, logbook_of, open_with }
 
 with test_tabs
 
@@ -79,6 +80,21 @@ test "a try at a chart that was struck out is practice, even after a reload" {
   play_ring(tab, 45.0)
   tab.click("Logbook")
   expect tab.texts(css("tbody tr")) == ["Ring 1 2,189 2,228 3.3× 1 +1.8% Gold seal"]
+}
+
+test "entries that are sorted by their misses stay so when one is struck out, and are renumbered" {
+  set_time_limit(120s)
+  tab = open_with(logbook_of([(1, lands)]), "/")
+  tab.click("Logbook")
+  tab.click("Miss")
+  expect tab.texts(css("tbody td:nth-child(7)"))
+    == ["−20.0%", "−12.6%", "0.0%", "+1.8%", "+3.2%", "+51.3%"]
+  expect tab.texts(css("tbody .shape")).first() == "Spectacles"
+
+  strike_out_entry(tab, 5)
+  expect tab.texts(css("tbody .shape")) == ["Serpent", "Crescent", "Ring", "Three islets", "Twins"]
+  expect tab.texts(css("tbody tr")).last() == "Twins 5 1,851 2,800 2.5× 0 +51.3% No seal"
+  expect tab.texts(css(".voyages tbody tr")) == ["Voyage 1 6 of 6 423 Deckhand Open"]
 }
 
 // As it was saved before the logbook remembered the charts that were struck out.

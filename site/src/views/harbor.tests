@@ -23,6 +23,19 @@ test "the wrong shape is refused with no hint of its size, and can be mended" {
   expect tab.screen().contains("cells") and tab.screen().contains("%")
 }
 
+test "after a refusal, the advice follows each stroke until every term is met" {
+  tab = open_game("/?chart=3&shape=twins")
+  sweep(tab, [(20, 30), (140, 30)])
+  tab.click("Finish")
+  expect tab.texts(css(".refusal")) == ["Too few islands. Spray another, or dredge a channel."]
+  sweep(tab, [(70, 90), (85, 90)])
+  expect tab.texts(css(".refusal"))
+    == ["The shares aren't fair. No island may be over three times the size of another."]
+  sweep(tab, [(20, 90), (140, 90)])
+  expect tab.count(css(".refusal, .unmet")) == 0
+  expect tab.texts(css(".met")) == ["2 islands", "No lagoon", "Fair shares", "Not a copy"]
+}
+
 test "a tracing in two halves is refused with advice that suits it, and isn't logged" {
   set_time_limit(180s)
   tab = open_game("/?chart=2&shape=twins")

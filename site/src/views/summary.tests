@@ -17,6 +17,28 @@ test "a complete voyage opens at its summary, with each leg's miss, seal and poi
   ]
 }
 
+test "one cell in the last leg can decide its seal, and the rank" {
+  set_time_limit(120s)
+  (last_land, account, banner, stripe_count) = each(
+    (
+      1629,
+      "6. Twins 12.0% short Bronze seal 76 points",
+      "Voyage 1 Admiral 576 points of 600 There's no higher rank.",
+      4,
+    ),
+    (
+      1628,
+      "6. Twins 12.1% short No seal 75 points",
+      "Voyage 1 Captain 575 points of 600 Admiral takes 576 points.",
+      3,
+    ),
+  )
+
+  tab = open_with(logbook_of([(1, [4000, 2189, 2318, 4691, 4325, last_land])]), "/?voyage=1")
+  expect tab.texts(css(".account")).last() == account and tab.texts(css(".banner")) == [banner]
+  expect tab.count(css(".insignia > span")) == stripe_count
+}
+
 // The area inside a sketch that's one loop, by the shoelace formula.
 fn area_of(sketch: Str) -> Int {
   numbers =
