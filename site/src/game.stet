@@ -11,6 +11,7 @@ import ./rules/order { ChartNumber, Order, chart_count }
 import ./rules/pour { Pour }
 import ./rules/score { Score }
 import ./rules/voyage { Leg, LegIndex, Total, Voyage, VoyageNumber, chart_of, commission_of }
+import ./spare
 
 const pour_ms = 4000.0
 
@@ -116,7 +117,7 @@ pub fn sail_on() {
 
 // A leg that a crash had taken comes back a moment after the page opens.
 task skip_recovered_legs {
-  await until journal.has_opened
+  await until not spare.is_awaited
   current = @passage else return
   if current.stage != journal.book.stage(current.number) and not dredger.has_sand { sail_on() }
 }
@@ -149,7 +150,7 @@ pub action finish() {
   skip if running
 
   // Until then, a chart whose score a crash had taken would seem new.
-  await until journal.has_opened
+  await until not spare.is_awaited
   if @score is not none { return }
   dredger.shut_jet()
   match @order.judge(dredger.settled.land()) {

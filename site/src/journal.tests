@@ -70,7 +70,7 @@ test "a damaged spare copy costs nothing, and the next save replaces it" {
   tab = open_game("/?voyage=1")
   play(tab, 1)
   wait(2s)
-  tab.store_file(spare_key, each("waterlogged".bytes, [0xff, 0xfe]))
+  tab.store_file("logbook.spare", each("waterlogged".bytes, [0xff, 0xfe]))
   tab.reload()
   play(tab, 2)
   crash(tab, none, "/?voyage=1")

@@ -1,4 +1,5 @@
 // The logbook's screen.
+import ../damage
 import ../game
 import ../journal
 import ../rules/findings { Trial, findings }
@@ -15,7 +16,7 @@ pub view LogbookPage(on.open: VoyageNumber) {
   live found = findings(@trials)
 
   <div class="logbook">
-    if journal.is_damaged {
+    if damage.is_found {
       <p class="alert warning damaged">
         "Your saved logbook is damaged. What can't be read has been left out."
       </p>
