@@ -4,6 +4,7 @@ import widgets/tabs
 import widgets/toasts
 import widgets/tooltips
 import ./commands
+import ./course
 import ./dredger
 import ./game
 import ./gangway
@@ -41,7 +42,7 @@ fn show(chosen: Screen) {
 }
 
 fn press(event: KeyEvent) {
-  if @screen != :harbor or game.passage?.stage is some(:summary(_)) { return }
+  if @screen != :harbor or course.passage?.stage is some(:summary(_)) { return }
   commands.perform(@listener.press(event, commands.all) else return)
 }
 

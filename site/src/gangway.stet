@@ -2,6 +2,7 @@
 import locale
 import widgets/dialog
 import widgets/toasts
+import ./course
 import ./dredger
 import ./game
 import ./journal
@@ -17,9 +18,7 @@ pub fn open_voyage(number: VoyageNumber) -> Bool {
 
 // Whether the harbor already shows where this voyage goes on from.
 fn is_in_hand(number: VoyageNumber) -> Bool {
-  game.passage is some(current)
-    and current.number == number
-    and current.stage == journal.book.stage(number)
+  course.passage?.number == number and not course.is_out_of_step()
 }
 
 // The page may have been open since yesterday, so the date is read at each call.

@@ -9,6 +9,7 @@ import ../paint/marks
 import ../paint/pouring
 import ../paint/sheet
 import ../paint/terrain
+import ../pour_timer
 import ../rules/grid { Cell, cell_under, columns }
 import ./ship { Ship }
 import ./stream { Stream }
@@ -17,7 +18,7 @@ pub view Charts() {
   <div class="charts">
     <ModelChart/>
     <WaterChart/>
-    if game.is_pouring { <Stream/> }
+    if pour_timer.is_running { <Stream/> }
   </div>
 }
 
@@ -87,7 +88,7 @@ fn aim_of(event: PointerEvent) -> Cell? {
 fn paint_model(canvas: HTMLCanvasElement) {
   if game.pour is some(pour) {
     layers = pouring.model_layers(game.order.model)
-    await follow_pour(canvas, pen => pouring.paint_draining(pen, layers, pour, game.progress))
+    await follow_pour(canvas, pen => pouring.paint_draining(pen, layers, pour, pour_timer.progress))
   } else {
     sheet.paint_chart(canvas, pen => {
       terrain.paint_sea(pen, game.order.model)
@@ -99,7 +100,7 @@ fn paint_model(canvas: HTMLCanvasElement) {
 fn paint_water(canvas: HTMLCanvasElement) {
   if game.pour is some(pour) {
     layers = pouring.built_layers(dredger.bed)
-    await follow_pour(canvas, pen => pouring.paint_filling(pen, layers, pour, game.progress))
+    await follow_pour(canvas, pen => pouring.paint_filling(pen, layers, pour, pour_timer.progress))
   } else {
     sheet.paint_chart(canvas, pen => paint_work(pen))
   }
@@ -118,8 +119,8 @@ fn paint_work(pen: CanvasRenderingContext2D) {
 
 fn follow_pour(canvas: HTMLCanvasElement, paint_frame: fn(CanvasRenderingContext2D)) {
   loop {
-    shown = game.progress
+    shown = pour_timer.progress
     sheet.paint_chart(canvas, paint_frame)
-    await until game.progress != shown
+    await until pour_timer.progress != shown
   }
 }

@@ -1,8 +1,10 @@
 // The commission in hand, its terms, and the others that can be taken up.
 import icons { Icon }
+import ../course
 import ../game
 import ../gangway
 import ../journal
+import ../pour_timer
 import ../rules/commission { Commission }
 import ../rules/score { Seal }
 import ../words
@@ -13,7 +15,7 @@ pub view Briefing() {
       <h2>{game.order.commission.title} <span>", with as much land as the model"</span></h2>
       <p>{words.brief(game.order.commission)}</p>
     </hgroup>
-    if game.passage is none {
+    if course.passage is none {
       <div class="offers">
         <div class="choices" role="group" aria-label="Commissions">
           for commission in Commission.all { <Choice commission={commission}/> }
@@ -30,7 +32,7 @@ view Choice(commission: Commission) {
   live is_current = commission == game.order.commission
 
   // A new seal would give the result away before the pour has shown it.
-  live best: Seal? = if @is_current and game.is_pouring {
+  live best: Seal? = if @is_current and pour_timer.is_running {
     none
   } else {
     journal.book.best_seal(commission)

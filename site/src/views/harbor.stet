@@ -1,7 +1,9 @@
 // The screen on which the game is played.
 import icons { Icon }
+import ../course
 import ../game
 import ../journal
+import ../pour_timer
 import ../words
 import ./challenge { Challenge }
 import ./charts { Charts }
@@ -12,15 +14,15 @@ import ./summary { Summary }
 import ./toolbar { Toolbar }
 
 pub view Harbor() {
-  if game.passage?.stage is some(:summary(done)) {
-    <Summary key={done.number} done={done} to_beat={game.passage?.to_beat}/>
+  if course.passage?.stage is some(:summary(done)) {
+    <Summary key={done.number} done={done} to_beat={course.passage?.to_beat}/>
   } else {
     <Job/>
   }
 }
 
 view Job() {
-  if game.leg is some((number, index)) { <PassageBar number={number} index={index}/> }
+  if course.leg is some((number, index)) { <PassageBar number={number} index={index}/> }
   <Briefing/>
   <Warning/>
   <Charts/>
@@ -31,7 +33,7 @@ view Job() {
 }
 
 view Report() {
-  if game.is_pouring {
+  if pour_timer.is_running {
     <p class="pouring">"The shape is approved. Now, will the model fit?"</p>
   } else if game.score is some(score) {
     <Verdict score={score}/>
@@ -46,8 +48,8 @@ view Report() {
 }
 
 view Controls() {
-  if game.is_pouring {
-    <button autofocus on.click={game.skip_pour()}>"Skip to the count"</button>
+  if pour_timer.is_running {
+    <button autofocus on.click={pour_timer.skip()}>"Skip to the count"</button>
   } else if game.score is some(score) {
     <Reckoning score={score}/>
     <div class="onward"><Onward/></div>
@@ -58,7 +60,7 @@ view Controls() {
 }
 
 view Onward() {
-  if game.leg is some((number, _)) {
+  if course.leg is some((number, _)) {
     <button class="primary" autofocus on.click={game.sail_on()}>
       if journal.book.stage(number) is :leg(_) { "Next leg" } else { "See the summary" }
       <Icon name={icons.arrow_right}/>

@@ -1,4 +1,5 @@
 // The logbook's screen.
+import ../course
 import ../damage
 import ../game
 import ../journal
@@ -23,7 +24,7 @@ pub view LogbookPage(on.open: VoyageNumber) {
     }
     if not @trials.is_empty() {
       <Summary scores={journal.book.entries.map(entry => entry.score)}/>
-    } else if game.voyages_shown.is_empty() {
+    } else if course.voyages_shown.is_empty() {
       <p class="empty">
         "Nothing is logged yet. Finish a commission, and it will be entered here."
       </p>
@@ -32,8 +33,8 @@ pub view LogbookPage(on.open: VoyageNumber) {
       <Habits found={@found}/>
       <Plot found={@found}/>
     </div>
-    if not game.voyages_shown.is_empty() {
-      <div class="voyages"><Voyages voyages={game.voyages_shown} on.open={on.open(value)}/></div>
+    if not course.voyages_shown.is_empty() {
+      <div class="voyages"><Voyages voyages={course.voyages_shown} on.open={on.open(value)}/></div>
     }
     if not @trials.is_empty() { <div><Entries entries={journal.book.entries}/></div> }
   </div>

@@ -1,5 +1,6 @@
 // How the voyage stands while a leg is played.
 import icons { Icon }
+import ../course
 import ../game
 import ../gangway
 import ../rules/voyage { LegIndex, VoyageNumber, commission_of, leg_count, total_of }
@@ -19,7 +20,7 @@ pub view PassageBar(number: VoyageNumber, index: LegIndex) {
     <ol class="route">
       for leg in 0..leg_count {
         commission = commission_of(number, leg)
-        scored = game.legs_shown.get(leg)
+        scored = course.legs_shown.get(leg)
         <li aria-current={if leg == index { "step" }} class.done={scored is not none}>
           <Emblem commission={commission} seal={scored?.score.seal()}/>
           {commission.title}
@@ -27,8 +28,8 @@ pub view PassageBar(number: VoyageNumber, index: LegIndex) {
       }
     </ol>
     <p class="tally">
-      <strong>{words.points(total_of(game.legs_shown))}</strong>
-      if game.passage?.to_beat is some(total) { " " <span class="dare">"{total} to beat"</span> }
+      <strong>{words.points(total_of(course.legs_shown))}</strong>
+      if course.passage?.to_beat is some(total) { " " <span class="dare">"{total} to beat"</span> }
     </p>
   </section>
 }

@@ -3,11 +3,12 @@ import browser
 import vectors { vec2 }
 import ../game
 import ../paint/pouring
+import ../pour_timer
 import ../rules/grid { columns }
 
 pub view Stream() {
   task paint {
-    restart on game.progress
+    restart on pour_timer.progress
 
     await next_draw()
     pour = game.pour else return
@@ -28,7 +29,7 @@ pub view Stream() {
     pen.translate(model.x - glass.x, model.y - glass.y)
     pen.scale(cell_size, cell_size)
     offset = vec2(water.x - model.x, water.y - model.y) / cell_size
-    pouring.paint_stream(pen, pour, game.progress, offset)
+    pouring.paint_stream(pen, pour, pour_timer.progress, offset)
   }
 
   <canvas id="stream" aria-hidden="true"></canvas>
