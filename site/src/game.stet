@@ -18,9 +18,10 @@ import ./spare
 pub var order = course.leg_order()
   else Order(address.chart() else any_chart(), address.commission() else :crescent)
 
-pub var score: Score? = none
-pub var is_practice = false
-var scored_as: Standing? = none
+// A score, and whether it counted as a first try.
+pub data Outcome { score: Score, standing: Standing }
+
+pub var outcome: Outcome? = none
 var has_been_refused = false
 
 // This follows whole strokes, so the terms don't flicker while the jet is open.
@@ -30,24 +31,22 @@ pub live inspection = @order.inspect(dredger.settled.land())
 pub live objection: Term? = if @has_been_refused { @inspection.unmet.first() } else { none }
 
 // Once there's a score, the model is poured into the land.
-pub live pour: Pour? = @score.map(_ => Pour(@order.model_land, dredger.settled.land()))
+pub live pour: Pour? = @outcome.map(_ => Pour(@order.model_land, dredger.settled.land()))
 
 // What this try at the leg was counted as, or would be.
-pub live standing: Standing? = if @scored_as is none and course.leg is some((number, index)) {
-  journal.book.standing(number, index)
-} else {
-  @scored_as
-}
+pub live leg_standing: Standing? = course.leg.map(((number, index)) => {
+  @outcome?.standing else journal.book.standing(number, index)
+})
 
 tested claim if course.leg is some((number, index)) {
   @order.number == chart_of(number, index) and @order.commission == commission_of(number, index)
 }
 
 // A score is always that of the two charts on the screen, and the land stays as it was judged.
-tested claim dredger.is_docked == (@score is not none)
-tested claim pour_timer.has_begun == (@score is not none)
+tested claim dredger.is_docked == (@outcome is not none)
+tested claim pour_timer.has_begun == (@outcome is not none)
 
-tested claim if @score is some(earned) {
+tested claim if @outcome?.score is some(earned) {
   earned.built_area == area(dredger.bed.land()) and earned.model_area == area(@order.model.land())
 }
 
@@ -57,7 +56,11 @@ fn any_chart() -> ChartNumber { 1 + Random.below(chart_count) }
 pub fn choose(commission: Commission) {
   if course.passage is not none { return }
   @has_been_refused = false
-  if @score is none { return @order.change_commission(commission) }
+  if @outcome is none { return @order.change_commission(commission) }
+  start_free_play(commission)
+}
+
+fn start_free_play(commission: Commission) {
   @order = Order(any_chart(), commission)
   clear_water()
   address.show_free_play()
@@ -84,14 +87,11 @@ task skip_recovered_legs {
 
 pub fn go_ashore() {
   course.leave()
-  @order = Order(any_chart(), :crescent)
-  clear_water()
-  address.show_free_play()
+  start_free_play(:crescent)
 }
 
 fn clear_water() {
-  @score = none
-  @scored_as = none
+  @outcome = none
   @has_been_refused = false
   dredger.sail()
   pour_timer.reset()
@@ -102,7 +102,7 @@ pub action finish() {
 
   // Until then, a chart whose score a crash had taken would seem new.
   await until not spare.is_awaited
-  if @score is not none { return }
+  if @outcome is not none { return }
   dredger.shut_jet()
   match @order.judge(dredger.settled.land()) {
     :refused(_) => @has_been_refused = true
@@ -112,13 +112,13 @@ pub action finish() {
 
 fn accept(earned: Score) {
   dredger.dock()
-  @score = earned
-  if course.leg is some((number, index)) {
-    @scored_as = journal.record_leg(number, index, entry_for(earned))
+  standing = if course.leg is some((number, index)) {
+    journal.record_leg(number, index, entry_for(earned))
   } else {
-    @is_practice = not journal.record(entry_for(earned))
+    journal.record(entry_for(earned))
   }
 
+  @outcome = Outcome { score: earned, standing }
   pour_timer.begin()
 }
 

@@ -9,8 +9,9 @@ import ./spare
 // All that's in the slot, and anything that only the spare copy has.
 pub live book = spare.caught_up(slot.saved.value, spare.recovered)
 
-// Returns false if the chart had been logged before.
-pub fn record(entry: Entry) -> Bool { save(it => it.add(entry)) }
+pub fn record(entry: Entry) -> Standing {
+  if save(it => it.add(entry)) { :first_try } else { :chart_was_tried }
+}
 
 // The entry and the leg go in one save, so neither can be kept without the other.
 pub fn record_leg(number: VoyageNumber, leg: LegIndex, entry: Entry) -> Standing {

@@ -83,6 +83,9 @@ pub table award(seal: Seal?) -> Str {
 
 pub fn points(count: Int) -> Text { count.with_noun("point", "points") }
 
+// Said after a later try at a chart in free play.
+pub const free_practice = "This was practice. Only your first try at a chart is logged."
+
 // Said from the start of a leg.
 pub table warning(standing: Standing) -> Str? {
   :first_try       => none
@@ -91,6 +94,7 @@ pub table warning(standing: Standing) -> Str? {
   :out_of_turn     => "This try can't earn points, since an earlier leg has gone from the logbook."
 }
 
+// Said once a leg has been poured.
 pub fn earnings(standing: Standing, score: Score) -> Text {
   match standing {
     :first_try => "This leg earns {points(points_for(score))}."

@@ -218,7 +218,8 @@ pub fn Logbook.stage(self, number: VoyageNumber) -> Stage {
   :leg(LegIndex.of(begun.legs.size) else return :summary(begun))
 }
 
-// What a try at a leg counts as. It's out of turn only if an earlier leg has gone from the logbook.
+// What a try counts as. The last two are only for legs, and a leg is out of turn only if an earlier
+// one has gone from the logbook.
 pub type Standing = first_try | chart_was_tried | leg_was_scored | out_of_turn
 
 pub fn Logbook.standing(self, number: VoyageNumber, leg: LegIndex) -> Standing {

@@ -35,8 +35,8 @@ view Job() {
 view Report() {
   if pour_timer.is_running {
     <p class="pouring">"The shape is approved. Now, will the model fit?"</p>
-  } else if game.score is some(score) {
-    <Verdict score={score}/>
+  } else if game.outcome is some(outcome) {
+    <Verdict score={outcome.score} standing={outcome.standing}/>
   } else {
     <Terms/>
     if game.objection is some(term) {
@@ -50,8 +50,8 @@ view Report() {
 view Controls() {
   if pour_timer.is_running {
     <button autofocus on.click={pour_timer.skip()}>"Skip to the count"</button>
-  } else if game.score is some(score) {
-    <Reckoning score={score}/>
+  } else if game.outcome is some(outcome) {
+    <Reckoning score={outcome.score}/>
     <div class="onward"><Onward/></div>
   } else {
     <Toolbar/>

@@ -36,7 +36,7 @@ pub view PassageBar(number: VoyageNumber, index: LegIndex) {
 
 // It stays after the score, so that the charts don't jump as the pour begins.
 pub view Warning() {
-  standing = game.standing else return
+  standing = game.leg_standing else return
 
   if words.warning(standing) is some(text) { <p class="alert warning" role="status">{text}</p> }
 }

@@ -1,19 +1,21 @@
 // The board's verdict on finished land.
 import icons { Icon }
+import ../course
 import ../game
+import ../rules/logbook { Standing }
 import ../rules/score { Score, Seal }
 import ../words
 
-pub view Verdict(score: Score) {
+pub view Verdict(score: Score, standing: Standing) {
   <div class="verdict">
     <WaxSeal seal={score.seal()}/>
     <div>
       <h3>{words.headline(score)}</h3>
       <p>{words.award(score.seal())}</p>
-      if game.standing is some(standing) {
+      if course.leg is not none {
         <p class="earnings">{words.earnings(standing, score)}</p>
-      } else if game.is_practice {
-        <p class="practice muted">"This was practice. Only your first try at a chart is logged."</p>
+      } else if standing != :first_try {
+        <p class="practice muted">{words.free_practice}</p>
       }
     </div>
   </div>
