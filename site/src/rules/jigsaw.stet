@@ -2,10 +2,10 @@
 import ./grid { Mask, cells_of, column_of, row_of }
 import ./regions { Region }
 import ./runs { Bare, Run, runs_of, scaled_to, size_of }
+import ./spots { Spots, Step }
 
-// A piece is tried at about this many spots, evenly spaced on the model, and nudged from the best.
-const spot_count = 180.0
-const nudges = [(1, 0), (0, 1), (-1, 0), (0, -1), (1, 1), (-1, 1), (-1, -1), (1, -1)]
+// A piece is tried at each spot on the model, and then slid a cell at a time from the best.
+const slides = [(1, 0), (0, 1), (-1, 0), (0, -1), (1, 1), (-1, 1), (-1, -1), (1, -1)]
 
 // Only the largest pieces are moved about. Any others are dropped into the gaps that those leave.
 const most_moved = 5
@@ -17,9 +17,6 @@ const model_per_lead = 8
 const openings_per_lead = 4
 const steps_between_openings = 3
 
-// How many cells apart the spots are.
-type Step = Int where it >= 1
-
 // The largest share of the model that the islands cover between them, if each is slid but isn't
 // turned or flipped. They're first scaled to the model's area together, so the answer says nothing
 // about size.
@@ -28,11 +25,8 @@ pub fn coverage(islands: [Region], model: Mask) -> F64 {
   if islands.is_empty() or cells.is_empty() { return 0.0 }
   largest_first = islands.sorted_by(island => -island.size).map(island => runs_of(island.sorted()))
   shapes = scaled_to(cells.size, largest_first).filter_map(runs => held(runs))
-  step: Step = max(1, (F64(cells.size) / spot_count).sqrt().round().to_int_clamped())
-  spots = cells
-    .filter(cell => column_of(cell) % step == 0 and row_of(cell) % step == 0)
-    .map(cell => Place { x: column_of(cell), y: row_of(cell) })
-
+  Spots { step, cells: spot_cells } = Spots.on(cells)
+  spots = spot_cells.map(cell => Place { x: column_of(cell), y: row_of(cell) })
   ground = runs_of(cells)
   layout = rough_layout(ground, shapes[..min(shapes.size, most_moved)], spots, step)
   F64(cells.size - Jigsaw.of(ground, shapes, spots).finish(layout).size()) / F64(cells.size)
@@ -83,29 +77,29 @@ fn thinned(runs: [Run], step: Step) -> List<Run> {
 data Place { x: Int, y: Int }
 
 // How many bare cells a piece covers when it's held at a place.
-data Fit { at: Place, count: Int }
+data PieceFit { at: Place, count: Int }
 
-fn Fit.of(runs: [Run], bare: Bare, at: Place) -> Fit {
-  Fit { at, count: bare.count_under(runs, at.x, at.y) }
+fn PieceFit.of(runs: [Run], bare: Bare, at: Place) -> PieceFit {
+  PieceFit { at, count: bare.count_under(runs, at.x, at.y) }
 }
 
 // `alone` has its fit at each spot when there's no other piece on the model, with the best first.
-data Piece { runs: List<Run>, alone: List<Fit> }
+data Piece { runs: List<Run>, alone: List<PieceFit> }
 
 // A piece stays where it lies unless another place is better.
 fn Piece.best_place(self, bare: Bare, lying: Place?) -> Place? {
-  var best = Fit.of(@runs, bare, lying else try @alone.first()?.at)
+  var best = PieceFit.of(@runs, bare, lying else try @alone.first()?.at)
   for spot in @alone {
     // Other pieces can only make a spot worse, so none of the rest can win.
     if spot.count <= best.count { break }
-    fit = Fit.of(@runs, bare, spot.at)
+    fit = PieceFit.of(@runs, bare, spot.at)
     if fit.count > best.count { best = fit }
   }
 
   loop {
     from = best.at
-    for (east, south) in nudges {
-      fit = Fit.of(@runs, bare, Place { x: from.x + east, y: from.y + south })
+    for (east, south) in slides {
+      fit = PieceFit.of(@runs, bare, Place { x: from.x + east, y: from.y + south })
       if fit.count > best.count { best = fit }
     }
 
@@ -116,7 +110,7 @@ fn Piece.best_place(self, bare: Bare, lying: Place?) -> Place? {
 // These are for a rough jigsaw, whose rows are a step apart.
 fn Piece.openings(self, step: Step) -> List<Place> {
   var chosen = List<Place>()
-  for Fit { at, .. } in @alone {
+  for PieceFit { at, .. } in @alone {
     if chosen.size == openings_per_lead { break }
     if chosen.all(
       other => max((at.x - other.x).abs() / step, (at.y - other.y).abs()) >= steps_between_openings
@@ -137,7 +131,7 @@ fn Jigsaw.of(ground: [Run], shapes: [List<Run>], spots: [Place]) -> Jigsaw {
   model = Bare.of(ground)
   pieces = shapes.map(runs => Piece {
     runs,
-    alone: spots.map(spot => Fit.of(runs, model, spot)).sorted_by(fit => -fit.count),
+    alone: spots.map(spot => PieceFit.of(runs, model, spot)).sorted_by(fit => -fit.count),
   })
 
   Jigsaw { model, pieces }

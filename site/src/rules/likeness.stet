@@ -1,23 +1,15 @@
-// Catches a tracing of the model that's been cut or holed to meet a commission's counts.
+// Lays the land over the model as one piece, and moves, turns and flips it to find the best fit.
 import math
 import vectors { vec2 }
 import ./grid {
   Cell, Mask, Point, area, cell_at, cell_under, cells_of, column_of, columns, row_of, rows,
 }
-import ./jigsaw { coverage }
 import ./runs { Run, runs_of }
-import ./survey { islands_of }
-
-// Plain crescents, rings and the rest lie no more than about four fifths on a model.
-const most_likeness = 0.82
-
-// Two or three round islets of a size cover less of a model than this.
-const most_coverage = 0.9
+import ./spots { Spots, Step }
 
 // The search runs after every stroke, so it begins with a small sample of the land. That's tried at
-// this many angles, and at every spot of a grid that has about so many on the model.
+// this many angles, and at every spot of a coarse chart.
 const turns = 36
-const spot_count = 180.0
 const first_sample = 200
 
 // Each round nudges the best fits so far. `sample` is how many of the land's points it looks at.
@@ -32,17 +24,10 @@ const rounds = [
 // A nudge slides the land east or south by a stride of so many cells, or turns it by about as far.
 const turn_per_cell = 0.03
 
-const nudges = [
+const slides_and_turns = [
   (1.0, 0.0, 0.0), (0.0, 1.0, 0.0), (0.0, 0.0, 1.0),
   (-1.0, 0.0, 0.0), (0.0, -1.0, 0.0), (0.0, 0.0, -1.0),
 ]
-
-// The land may match the model as one piece, or an island at a time.
-pub fn is_copy(land: Mask, model: Mask) -> Bool {
-  islands = islands_of(land)
-  likeness(land, model) > most_likeness
-    or (islands.size >= 2 and coverage(islands, model) > most_coverage)
-}
 
 // The largest share of `land` that lies on the model, once it's been moved, turned or flipped any
 // way. It's first scaled to the model's area, so the answer says nothing about size.
@@ -55,11 +40,11 @@ pub fn likeness(land: Mask, model: Mask) -> F64 {
   if land == model { return 1.0 }
   points = points_of(cells, (F64(model_cells.size) / F64(cells.size)).sqrt())
   sample = sample_of(points, first_sample)
-  spots = Spots.of(model_cells)
-  var fits = List<Fit>()
+  coarse = CoarseChart.of(Spots.on(model_cells))
+  var fits = List<PosedFit>()
   for is_flipped in [false, true] {
     for turn in 0..turns {
-      fits.push(spots.best_fit(sample, is_flipped, math.tau * F64(turn) / F64(turns)))
+      fits.push(coarse.best_fit(sample, is_flipped, math.tau * F64(turn) / F64(turns)))
     }
   }
 
@@ -105,10 +90,10 @@ fn sample_of(points: [Point], size: Size) -> List<Point> {
 // Where the land's middle is put, and how the land is turned about it.
 data Pose { center: Point, is_flipped: Bool, angle: F64 }
 
-// `count` is how many points lie on the model.
-data Fit { pose: Pose, count: Int }
+// `count` is how many of the land's points lie on the model in that pose.
+data PosedFit { pose: Pose, count: Int }
 
-fn best(count: Size, fits: [Fit]) -> List<Fit> {
+fn best(count: Size, fits: [PosedFit]) -> List<PosedFit> {
   fits.sorted_by(fit => -fit.count)[..min(count, fits.size)]
 }
 
@@ -118,25 +103,25 @@ fn axes(is_flipped: Bool, angle: F64) -> (Point, Point) {
   (if is_flipped { vec2(-cos, -sin) } else { vec2(cos, sin) }, vec2(-sin, cos))
 }
 
-fn Fit.of(pose: Pose, points: [Point], model: Mask) -> Fit {
+fn PosedFit.of(pose: Pose, points: [Point], model: Mask) -> PosedFit {
   (east, south) = axes(pose.is_flipped, pose.angle)
   count = points.count(point => {
     cell_under(pose.center + east * point.x + south * point.y) is some(cell) and model[cell]
   })
 
-  Fit { pose, count }
+  PosedFit { pose, count }
 }
 
 // Nudges the land for as long as that helps.
-fn nudged(start: Pose, points: [Point], model: Mask, strides: [F64]) -> Fit {
-  var fit = Fit.of(start, points, model)
+fn nudged(start: Pose, points: [Point], model: Mask, strides: [F64]) -> PosedFit {
+  var fit = PosedFit.of(start, points, model)
   for stride in strides {
     loop {
       count = fit.count
-      for (east, south, turn) in nudges {
+      for (east, south, turn) in slides_and_turns {
         center = fit.pose.center + vec2(east, south) * stride
         angle = fit.pose.angle + stride * turn * turn_per_cell
-        next = Fit.of(Pose { ..fit.pose, center, angle }, points, model)
+        next = PosedFit.of(Pose { ..fit.pose, center, angle }, points, model)
         if next.count > fit.count { fit = next }
       }
 
@@ -147,20 +132,17 @@ fn nudged(start: Pose, points: [Point], model: Mask, strides: [F64]) -> Fit {
   fit
 }
 
-// A grid over the chart whose spots are `step` cells apart. `dry` has those that are on the model.
-data Spots { step: Int, dry: List<Run> } where step >= 1
+// The chart with one cell for each spot, and those between the spots left out. `dry` is the model.
+data CoarseChart { step: Step, dry: List<Run> }
 
-fn Spots.of(model: [Cell]) -> Spots {
-  step = max(1, (F64(model.size) / spot_count).sqrt().round().to_int_clamped())
-  dry = model
-    .filter(cell => column_of(cell) % step == 0 and row_of(cell) % step == 0)
-    .map(cell => cell_at(column_of(cell) / step, row_of(cell) / step))
-
-  Spots { step, dry: runs_of(dry) }
+fn CoarseChart.of(spots: Spots) -> CoarseChart {
+  step = spots.step
+  dry = spots.cells.map(cell => cell_at(column_of(cell) / step, row_of(cell) / step))
+  CoarseChart { step, dry: runs_of(dry) }
 }
 
 // Each point votes for all the spots at which the land's middle would put it on the model.
-fn Spots.best_fit(self, points: [Point], is_flipped: Bool, angle: F64) -> Fit {
+fn CoarseChart.best_fit(self, points: [Point], is_flipped: Bool, angle: F64) -> PosedFit {
   (width, height) = (columns.ceil_div(@step), rows.ceil_div(@step))
   (east, south) = axes(is_flipped, angle)
 
@@ -185,5 +167,5 @@ fn Spots.best_fit(self, points: [Point], is_flipped: Bool, angle: F64) -> Fit {
   }
 
   center = vec2(F64(winner % width * @step) + 0.5, F64(winner / width * @step) + 0.5)
-  Fit { pose: Pose { center, is_flipped, angle }, count: most }
+  PosedFit { pose: Pose { center, is_flipped, angle }, count: most }
 }

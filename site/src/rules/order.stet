@@ -1,9 +1,10 @@
 // One job from the harbor board: a model to match in area, and a commission for the shape.
 import random
 import ./commission { Commission, Term, first_eight }
+import ./copies { is_copy }
 import ./grid { Mask, area }
 import ./jigsaw { coverage }
-import ./likeness { is_copy, likeness }
+import ./likeness { likeness }
 import ./model { least_area, ragged_island }
 import ./regions { Region }
 import ./score { Score }

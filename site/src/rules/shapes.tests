@@ -35,6 +35,11 @@ pub fn discs(dry: [(Int, Int, Int)], holes: [(Int, Int, Int)] = []) -> Mask {
 pub fn crescent() -> Mask { discs([(80, 60, 40)], holes: [(100, 60, 32)]) }
 pub fn ring() -> Mask { discs([(80, 60, 40)], holes: [(80, 60, 25)]) }
 
+// A letter F, which has no symmetry.
+pub fn is_in_letter(x: Int, y: Int) -> Bool {
+  30 <= y < 90 and 40 <= x and x < if y < 44 { 90 } else if 54 <= y < 66 { 76 } else { 56 }
+}
+
 // The land inside a rope round the corners, less some bays. Each bay is given by the middle of its
 // mouth and its count of cells.
 pub fn carved(corners: [(Int, Int)], bays: [(Int, Int, Int)]) -> Mask {
