@@ -1,5 +1,7 @@
 import test_tabs { BrowserTab, css, wait }
-import ./playing { arc, begin_sweep, finish, ground_at, open_game, pixel_of, point, sweep }
+import ./playing {
+  arc, begin_sweep, finish, ground_at, open_game, pixel_of, play_ring, point, sweep,
+}
 
 with test_tabs
 
@@ -86,8 +88,7 @@ test "the browser asks before unfinished land is left, and at no other time" {
   set_time_limit(180s)
   tab = open_game("/?chart=3&shape=ring")
   tab.reload()
-  sweep(tab, arc(30.0))
-  finish(tab)
+  play_ring(tab, 30.0)
   tab.reload()
   expect tab.browser_messages() == []
 

@@ -1,5 +1,5 @@
 import test_tabs { css, open_blank_tab, wait }
-import ./playing { arc, finish, ground_at, open_game, sweep }
+import ./playing { arc, ground_at, open_game, play_ring, sweep }
 import ./sailing { bearing, lands, logbook_of, open_with }
 
 with test_tabs
@@ -70,8 +70,7 @@ test "scored land is left without a question, even during its pour, and its poin
   expect tab.count(css(".passage, dialog")) == 0
 
   tab.click("Ring")
-  sweep(tab, arc(45.0))
-  finish(tab)
+  play_ring(tab, 45.0)
   expect tab.count(css(".earnings")) == 0 and tab.is_visible("Dare a friend")
   tab.click("Today's voyage")
   expect bearing(tab) == "Voyage 60 Leg 1 of 6, 0 points"

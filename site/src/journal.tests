@@ -1,6 +1,6 @@
 import random
 import test_tabs { BrowserTab, css, wait }
-import ./playing { arc, finish, open_game, sweep }
+import ./playing { arc, finish, open_game, play_ring, sweep }
 import ./sailing { bearing, play }
 
 with test_tabs
@@ -34,8 +34,7 @@ test "a crash undoes nothing that was done to the logbook, however far back the 
       }
       1 => {
         tab.visit("/?chart={10 + step}&shape=ring")
-        sweep(tab, arc(45.0))
-        finish(tab)
+        play_ring(tab, 45.0)
       }
       else => {
         tab.click("Logbook")

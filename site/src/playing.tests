@@ -1,9 +1,8 @@
 // Steps that the page tests share. Places are in cells.
 import math
 import test_tabs { BrowserTab, TestColor, css, open_blank_tab }
-import ./rules/grid { Mask, cell_at }
-import ./rules/jet { Jet, Nozzle }
-import ./rules/seabed { Seabed }
+import ./rules/jet { Nozzle }
+import ./rules/strokes { Strokes }
 
 pub fn open_game(address: Str = "/") -> BrowserTab {
   tab = open_blank_tab()
@@ -36,24 +35,20 @@ pub fn sweep(tab: BrowserTab, path: [(Int, Int)]) {
   tab.pointer_up()
 }
 
+pub fn spray(tab: BrowserTab, strokes: Strokes, nozzle: Nozzle) {
+  tab.click("{nozzle.label} nozzle")
+  for path in strokes { sweep(tab, path) }
+}
+
 pub fn finish(tab: BrowserTab) {
   tab.click("Finish")
   tab.click("Skip to the count")
 }
 
-// The land that one sweep should leave, worked out without the page.
-pub fn land_after(path: [(Int, Int)]) -> Mask { land_after_all([path], :medium) }
-
-pub fn land_after_all(paths: [List<(Int, Int)>], nozzle: Nozzle) -> Mask {
-  jet = Jet { nozzle }
-  var bed = Seabed.open_water(1)
-  for path in paths {
-    cells = path.map(((x, y)) => cell_at(x, y))
-    jet.open(edit bed, cells[0])
-    for i in 1..cells.size { jet.sweep(edit bed, cells[i - 1], cells[i]) }
-  }
-
-  bed.land()
+// With the medium nozzle, a radius of 45 leaves 2,228 cells, and one of 30 leaves 1,500.
+pub fn play_ring(tab: BrowserTab, radius: F64) {
+  sweep(tab, arc(radius))
+  finish(tab)
 }
 
 // A path round the middle of the chart, between two hours on a clock's face.

@@ -1,18 +1,19 @@
 // Steps and logbooks that the page tests of voyages share.
 import json
 import test_tabs { BrowserTab, css, open_blank_tab }
-import ./playing { arc, finish, sweep }
+import ./playing { arc, finish, spray }
 import ./rules/logbook { Entry, Logbook }
 import ./rules/score { Area, Score }
+import ./rules/strokes { Strokes }
 import ./rules/voyage { VoyageNumber, chart_of, commission_of }
 
-// Voyage 1's models, and the lands that `build` makes for them. They earn 100, 96, 93, 74, 60
+// Voyage 1's models, and the lands that `spray_leg` makes for them. They earn 100, 96, 93, 74, 60
 // and 0.
 const models: List<Area> = [4000, 2189, 2318, 4691, 4325, 1851]
 pub const lands: List<Area> = [4000, 2228, 2391, 4100, 3460, 2800]
 
 // The legs are counted from 1 here, as on the page.
-fn strokes(leg: Int) -> List<List<(Int, Int)>> {
+fn strokes(leg: Int) -> Strokes {
   match leg {
     1 => [[(137, 26), (70, 10), (15, 29), (20, 81), (65, 110), (145, 109)]]
     2 => [arc(45.0)]
@@ -23,13 +24,12 @@ fn strokes(leg: Int) -> List<List<(Int, Int)>> {
   }
 }
 
-pub fn build(tab: BrowserTab, leg: Int) {
-  tab.click(if leg is 2 | 5 { "Medium nozzle" } else { "Broad nozzle" })
-  for path in strokes(leg) { sweep(tab, path) }
+pub fn spray_leg(tab: BrowserTab, leg: Int) {
+  spray(tab, strokes(leg), if leg is 2 | 5 { :medium } else { :broad })
 }
 
 pub fn play(tab: BrowserTab, leg: Int) {
-  build(tab, leg)
+  spray_leg(tab, leg)
   finish(tab)
 }
 

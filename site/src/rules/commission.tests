@@ -1,7 +1,6 @@
 import ./grid { Mask, area, cell_at }
-import ./jet { Jet }
-import ./seabed { Seabed }
 import ./shapes { discs, example, shape, sketch }
+import ./strokes { land_after_all }
 import ./survey { survey }
 
 fn unmet(commission: Commission, land: Mask) -> List<Term> {
@@ -85,14 +84,8 @@ test "a shallow bay beside the deep one doesn't count, and a ring may have any b
 }
 
 test "two broad strokes that cross make a compass rose" {
-  var bed = Seabed.open_water(1)
-  jet = Jet { nozzle: :broad }
-  for (from, to) in [(cell_at(80, 25), cell_at(80, 95)), (cell_at(45, 60), cell_at(115, 60))] {
-    jet.open(edit bed, from)
-    jet.sweep(edit bed, from, to)
-  }
-
-  expect unmet(:compass_rose, bed.land()) == []
+  land = land_after_all([[(80, 25), (80, 95)], [(45, 60), (115, 60)]], :broad)
+  expect unmet(:compass_rose, land) == []
 }
 
 test "a pinhole doesn't make a ring" {

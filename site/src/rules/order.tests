@@ -1,11 +1,10 @@
 import crc
 import random
-import ../playing { land_after_all }
 import ./grid { cell_at, cells_of, column_of, mask_where }
 import ./shapes {
-  carved, cut_up, discs, example, looped_tracing, mirrored, pulled_apart, resized, shape, strewn,
-  turned, with_spit,
+  carved, cut_up, discs, example, mirrored, pulled_apart, resized, shape, strewn, turned, with_spit,
 }
+import ./strokes { land_after_all, looped_tracing }
 import ./survey { coast_ratio }
 
 test "a model is one ragged island, which no honest shape is taken for a copy of" {

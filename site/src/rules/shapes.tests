@@ -152,22 +152,6 @@ pub fn has_bit(bits: [u8; 8], x: Int, y: Int) -> Bool {
   0 <= x < 8 and 0 <= y < 8 and ((bits[y] >> x) & 1) == 1
 }
 
-// With the fine nozzle, these strokes trace chart 3's model where it stands, and add a small loop.
-pub fn looped_tracing() -> List<List<(Int, Int)>> {
-  sweeps: List<(Int, Int, Int)> = [
-    (27, 68, 70), (30, 64, 85), (33, 65, 86), (36, 62, 84), (39, 59, 76), (42, 61, 74),
-    (45, 57, 70), (48, 55, 68), (51, 50, 70), (54, 47, 76), (57, 48, 80), (60, 47, 77),
-    (63, 49, 74), (66, 51, 74), (69, 49, 72), (72, 48, 73), (75, 48, 75), (78, 49, 75),
-    (81, 46, 73), (84, 45, 72), (87, 43, 71), (90, 39, 53), (90, 64, 66), (93, 39, 53),
-    (93, 64, 69), (96, 38, 51), (96, 67, 69), (99, 39, 53), (102, 43, 56), (105, 50, 54),
-  ]
-
-  var strokes = List<List<(Int, Int)>>()
-  for (row, from, to) in sweeps { strokes.push([(from, row), (to, row)]) }
-  strokes.push([(80, 60), (51, 34), (51, 16), (33, 16), (33, 34), (51, 34)])
-  strokes
-}
-
 // The same land, flipped from east to west.
 pub fn mirrored(land: Mask) -> Mask { shape((x, y) => land[cell_at(159 - x, y)]) }
 

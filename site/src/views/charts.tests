@@ -1,8 +1,9 @@
 import test_tabs { BrowserTab }
-import ../playing { arc, ground_at, land_after, open_game, sweep }
+import ../playing { arc, ground_at, open_game, sweep }
 import ../rules/grid { Mask, cell_count, column_of, row_of }
 import ../rules/order { Order }
 import ../rules/regions { neighbors }
+import ../rules/strokes { land_after }
 
 with test_tabs
 

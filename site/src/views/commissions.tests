@@ -1,9 +1,8 @@
 import test_tabs { BrowserTab, css, wait }
-import ../playing {
-  arc, begin_sweep, finish, ground_at, land_after, land_after_all, open_game, sweep,
-}
+import ../playing { arc, begin_sweep, finish, ground_at, open_game, spray, sweep }
 import ../rules/commission { Commission }
 import ../rules/grid { Point, cell_under, center_of, centroid }
+import ../rules/strokes { Strokes, land_after, land_after_all }
 import ../rules/survey { mooring, survey }
 
 with test_tabs
@@ -73,15 +72,9 @@ test "a bay with a pier down its middle has its anchor in the water" {
 }
 
 // With the broad nozzle these leave 2,190, 2,400 and 2,374 cells.
-type Strokes = List<List<(Int, Int)>>
 const letter_y: Strokes = [[(28, 27), (83, 50), (126, 24)], [(71, 43), (79, 109)]]
 const flat_tee: Strokes = [[(14, 28), (133, 31)], [(77, 27), (82, 103)]]
 const cross: Strokes = [[(77, 10), (79, 108)], [(30, 61), (128, 61)]]
-
-fn spray(tab: BrowserTab, strokes: Strokes) {
-  tab.click("Broad nozzle")
-  for path in strokes { sweep(tab, path) }
-}
 
 test "a Y gets three anchors, and wins the Trefoil a seal once it's been poured" {
   set_time_limit(120s)
@@ -90,7 +83,7 @@ test "a Y gets three anchors, and wins the Trefoil a seal once it's been poured"
     "Trefoil, with as much land as the model",
     "Three fleets won't share an anchorage. Stretch out three long arms.",
   ]
-  spray(tab, letter_y)
+  spray(tab, letter_y, :broad)
   expect tab.texts(css(".met")) == ["1 island", "No lagoon", "3 deep bays", "Not a copy"]
   bays = Commission.trefoil.deep_bays(survey(land_after_all(letter_y, :broad)))
   expect bays.count(bay => has_anchor_at(tab, center_of(mooring(bay)))) == 3
@@ -114,7 +107,7 @@ test "a Y gets three anchors, and wins the Trefoil a seal once it's been poured"
 
 test "a trefoil with a shallow third bay is refused, with no area shown and nothing logged" {
   tab = open_game("/?chart=2&shape=trefoil")
-  spray(tab, flat_tee)
+  spray(tab, flat_tee, :broad)
   tab.click("Finish")
   expect tab.texts(css(".unmet")) == ["3 deep bays (you have 2)"]
   expect tab.has_text(css(".refusal"), "Too few deep bays.")
@@ -125,7 +118,7 @@ test "a trefoil with a shallow third bay is refused, with no area shown and noth
 test "a cross is refused as a Trefoil, and its land is then scored as a Compass rose" {
   set_time_limit(120s)
   tab = open_game("/?chart=3&shape=trefoil")
-  spray(tab, cross)
+  spray(tab, cross, :broad)
   tab.click("Finish")
   expect tab.texts(css(".unmet")) == ["3 deep bays (you have 4)"]
   expect tab.has_text(css(".refusal"), "Too many deep bays.")
@@ -139,7 +132,7 @@ test "a cross is refused as a Trefoil, and its land is then scored as a Compass 
 test "a Y with a pool is refused for its lagoon, and with a speck too, for its islands" {
   set_time_limit(120s)
   tab = open_game("/?chart=3&shape=trefoil")
-  spray(tab, letter_y)
+  spray(tab, letter_y, :broad)
   tab.click("Dredge")
   tab.click("Fine nozzle")
   begin_sweep(tab, [(76, 49)])
@@ -165,7 +158,7 @@ test "Next commission goes from Two atolls to Trefoil, to Compass rose, and roun
     finish(tab)
     tab.click("Next commission")
     expect tab.texts(css("h2")) == ["{title}, with as much land as the model"]
-    spray(tab, strokes)
+    spray(tab, strokes, :broad)
   }
 }
 

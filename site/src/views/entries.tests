@@ -1,15 +1,10 @@
 import json
 import test_tabs { BrowserTab, css }
-import ../playing { arc, finish, ground_at, open_game, sweep }
+import ../playing { arc, finish, ground_at, open_game, play_ring, sweep }
 import ../rules/logbook { Logbook }
 import ../sailing { lands, logbook_of, open_with }
 
 with test_tabs
-
-fn play_ring(tab: BrowserTab, radius: F64) {
-  sweep(tab, arc(radius))
-  finish(tab)
-}
 
 test "a first try is logged and outlasts a reload, and a second is only practice" {
   set_time_limit(120s)

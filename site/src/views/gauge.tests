@@ -1,8 +1,9 @@
 // There's no gauge: until the score, the page looks the same whatever size is wanted.
 import test_tabs { BrowserTab, TestColor, css }
-import ../playing { arc, begin_sweep, land_after, open_game, sweep }
+import ../playing { arc, begin_sweep, open_game, sweep }
 import ../rules/grid { area }
 import ../rules/order { Order }
+import ../rules/strokes { land_after }
 
 with test_tabs
 

@@ -1,10 +1,10 @@
 import test_tabs { css }
-import ../playing { arc, begin_sweep, finish, ground_at, land_after, open_game, point, sweep }
+import ../playing { arc, begin_sweep, finish, ground_at, open_game, play_ring, point, spray, sweep }
 import ../rules/grid { area, cells_of }
 import ../rules/order { Order }
 import ../rules/runs { runs_of }
 import ../rules/shapes { pulled_apart }
-import ../rules/shapes { looped_tracing }
+import ../rules/strokes { land_after, looped_tracing }
 
 with test_tabs
 
@@ -85,8 +85,7 @@ test "until the score, the page reads the same whatever the size of the model or
 
 test "a ring that's too large has a surplus, which leaves out its lagoon" {
   tab = open_game("/?chart=10&shape=ring")
-  sweep(tab, arc(45.0))
-  finish(tab)
+  play_ring(tab, 45.0)
   expect area(Order(10, :ring).model_land) == 1804 and area(land_after(arc(45.0))) == 2228
   expect tab.texts(css(".reckoning div")) == [
     "Model 1,804 cells",
@@ -99,8 +98,7 @@ test "a ring that's too large has a surplus, which leaves out its lagoon" {
 
 test "the same ring falls a little short of a larger model" {
   tab = open_game("/?chart=3&shape=ring")
-  sweep(tab, arc(45.0))
-  finish(tab)
+  play_ring(tab, 45.0)
   expect area(Order(3, :ring).model_land) == 2318
   expect tab.texts(css(".reckoning .miss")) == ["Shortage 90 cells"]
   expect tab.texts(css(".verdict")) == ["3.9% short Silver seal. Come within 2% for gold."]
@@ -108,8 +106,7 @@ test "the same ring falls a little short of a larger model" {
 
 test "finished land can't be changed, and the next commission starts afresh" {
   tab = open_game("/?chart=3&shape=ring")
-  sweep(tab, arc(35.0))
-  finish(tab)
+  play_ring(tab, 35.0)
   sweep(tab, [(70, 60), (90, 60)])
   expect ground_at(tab, 80, 60) == :water
 
@@ -133,8 +130,7 @@ test "finishing in the middle of a stroke counts its sand, and the rest of the d
 test "a dare links to the same chart and commission" {
   tab = open_game()
   tab.click("Ring")
-  sweep(tab, arc(35.0))
-  finish(tab)
+  play_ring(tab, 35.0)
   tab.click("Dare a friend")
   (_, query) = (tab.copied() else "").cut('?')
   friend = open_game("/?{query else ""}")
@@ -144,8 +140,7 @@ test "a dare links to the same chart and commission" {
 test "on a phone, both charts and the verdict are in view together" {
   tab = open_game("/?chart=3&shape=ring")
   tab.resize(390, 844)
-  sweep(tab, arc(35.0))
-  finish(tab)
+  play_ring(tab, 35.0)
   verdict = tab.bounding_box(css(".verdict"))
   expect tab.bounding_box(css("#model")).y >= 0.0 and verdict.y + verdict.height <= 844.0
 }
@@ -153,8 +148,7 @@ test "on a phone, both charts and the verdict are in view together" {
 test "a tracing with a loop added is refused, with no area shown and nothing logged" {
   set_time_limit(180s)
   tab = open_game("/?chart=3&shape=ring")
-  tab.click("Fine nozzle")
-  for path in looped_tracing() { sweep(tab, path) }
+  spray(tab, looped_tracing(), :fine)
   expect tab.texts(css(".unmet")) == ["Not a copy"]
   tab.click("Finish")
   expect tab.has_text(css(".refusal"), "too like the model")

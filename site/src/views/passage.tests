@@ -1,7 +1,7 @@
 import json
 import test_tabs { css, wait }
 import ../playing { arc, finish, ground_at, open_game, sweep }
-import ../sailing { bearing, build, lands, logbook_of, open_with, play }
+import ../sailing { bearing, lands, logbook_of, open_with, play, spray_leg }
 
 with test_tabs
 
@@ -97,7 +97,7 @@ test "of two tabs on one leg the first to finish counts, and striking it out cha
   expect first.count(css(".refusal")) == 1 and first.stored(:local, "logbook") == json.encode(book)
 
   sweep(second, arc(30.0))
-  build(first, 2)
+  spray_leg(first, 2)
   first.click("Finish")
   wait(3s)
   for tab in [first, second] {

@@ -1,8 +1,9 @@
 import test_tabs { BrowserTab, css, wait }
-import ../playing { arc, finish, ground_at, land_after, open_game, pixel_of, sweep }
+import ../playing { arc, ground_at, open_game, pixel_of, play_ring, sweep }
 import ../rules/grid { Cell, column_of, row_of }
 import ../rules/order { Order }
 import ../rules/pour { Pour }
+import ../rules/strokes { land_after }
 
 with test_tabs
 
@@ -48,8 +49,7 @@ test "grains leave the cells that drain and come down on those that fill, in any
 
 test "a shortage stays behind on the model's chart" {
   tab = open_game("/?chart=3&shape=ring")
-  sweep(tab, arc(30.0))
-  finish(tab)
+  play_ring(tab, 30.0)
   pour = Pour(Order(3, :ring).model_land, land_after(arc(30.0)))
   cell = pour.left_over()[pour.left_over().size / 2]
   expect ground_at(tab, column_of(cell), row_of(cell), chart: "#model") == :coral

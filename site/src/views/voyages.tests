@@ -1,7 +1,7 @@
 import json
 import test_tabs { BrowserTab, css, wait }
 import ../playing { ground_at, sweep }
-import ../sailing { bearing, build, lands, logbook_of, open_with, play }
+import ../sailing { bearing, lands, logbook_of, open_with, play, spray_leg }
 
 with test_tabs
 
@@ -48,7 +48,7 @@ test "opening a voyage asks before it discards land, and keeps that of the leg i
 test "the logbook doesn't show a leg's points until its pour has ended" {
   set_time_limit(120s)
   tab = open_with(logbook_of([(7, lands[..1])]), "/?voyage=1")
-  build(tab, 1)
+  spray_leg(tab, 1)
   tab.click("Finish")
   tab.click("Logbook")
   expect listed(tab) == ["Voyage 7 1 of 6 100"]
@@ -56,7 +56,7 @@ test "the logbook doesn't show a leg's points until its pour has ended" {
   expect listed(tab) == ["Voyage 1 1 of 6 100", "Voyage 7 1 of 6 100"]
 
   tab.click("Open voyage 1")
-  build(tab, 2)
+  spray_leg(tab, 2)
   tab.click("Finish")
   tab.click("Logbook")
   expect listed(tab) == ["Voyage 1 1 of 6 100", "Voyage 7 1 of 6 100"]
