@@ -1,6 +1,6 @@
 import test_tabs { css, open_blank_tab, wait }
 import ./playing { arc, ground_at, open_game, play_ring, sweep }
-import ./sailing { bearing, lands, logbook_of, open_with }
+import ./sailing { bearing, lands, logbook_of }
 
 with test_tabs
 
@@ -47,7 +47,7 @@ test "setting out asks before it discards land, which Undo can't bring into the 
 
 test "leaving asks before it discards land, and goes to free play on another chart" {
   set_time_limit(120s)
-  tab = open_with(logbook_of([(1, lands[..2])]), "/?voyage=1")
+  tab = open_game("/?voyage=1", book: logbook_of([(1, lands[..2])]))
   sweep(tab, [(30, 30), (130, 30)])
   tab.click("Leave the voyage")
   tab.click("Cancel")
@@ -63,7 +63,7 @@ test "leaving asks before it discards land, and goes to free play on another cha
 
 test "scored land is left without a question, even during its pour, and its points are kept" {
   set_time_limit(120s)
-  tab = open_with(logbook_of([(1, lands[..1])]), "/?voyage=1")
+  tab = open_game("/?voyage=1", book: logbook_of([(1, lands[..1])]))
   sweep(tab, arc(45.0))
   tab.click("Finish")
   tab.click("Leave the voyage")

@@ -1,5 +1,6 @@
 import random
 import test_tabs { BrowserTab, css, wait }
+import ./bookkeeping { strike_out_entry, voyage_rows }
 import ./playing { arc, finish, open_game, play_ring, sweep }
 import ./sailing { bearing, play }
 
@@ -14,7 +15,7 @@ fn crash(tab: BrowserTab, back_to: Text?, address: Str) {
 }
 
 // Each entry and each voyage, as the logbook lists it.
-fn listed(tab: BrowserTab) -> List<Text> {
+fn logbook_rows(tab: BrowserTab) -> List<Text> {
   tab.click("Logbook")
   rows = tab.texts(css("tbody tr"))
   tab.click("Harbor")
@@ -36,16 +37,12 @@ test "a crash undoes nothing that was done to the logbook, however far back the 
         tab.visit("/?chart={10 + step}&shape=ring")
         play_ring(tab, 45.0)
       }
-      else => {
-        tab.click("Logbook")
-        tab.click("Strike out no. 1")
-        tab.click("Strike it out")
-      }
+      else => strike_out_entry(tab, 1)
     }
 
-    (rows, text) = (listed(tab), tab.stored(:local, "logbook"))
+    (rows, text) = (logbook_rows(tab), tab.stored(:local, "logbook"))
     crash(tab, texts[rng.below(texts.size)], "/?voyage=1")
-    expect listed(tab) == rows and tab.is_visible("Chart {legs + 1}")
+    expect logbook_rows(tab) == rows and tab.is_visible("Chart {legs + 1}")
     expect bearing(tab) == "Voyage 1 Leg {legs + 1} of 6, {[100, 196, 289][legs - 1]} points"
     texts.push(text)
   }
@@ -61,7 +58,7 @@ test "two tabs that open after a crash both go on from the leg that it took, and
   play(first, 2)
   finish(second)
   crash(second, none, "/?voyage=1")
-  expect bearing(second) == "Voyage 1 Leg 3 of 6, 196 points" and listed(second).size == 4
+  expect bearing(second) == "Voyage 1 Leg 3 of 6, 196 points" and logbook_rows(second).size == 4
 }
 
 test "a damaged spare copy costs nothing, and the next save replaces it" {
@@ -90,7 +87,7 @@ test "the spare copy brings back a logbook that's cut short, or a damaged voyage
   wait(1s)
   expect bearing(tab) == "Voyage 1 Leg 3 of 6, 196 points"
   tab.click("Logbook")
-  expect tab.texts(css(".voyages tbody tr")) == ["Voyage 1 2 of 6 196 Open"]
+  expect voyage_rows(tab) == ["Voyage 1 2 of 6 196 Open"]
   expect tab.texts(css("tbody .shape")) == ["Ring", "Crescent"] and tab.is_visible(css(".damaged"))
 
   tab.click("Harbor")

@@ -1,12 +1,16 @@
 // Steps that the page tests share. Places are in cells.
+import json
 import math
 import test_tabs { BrowserTab, TestColor, css, open_blank_tab }
 import ./rules/jet { Nozzle }
+import ./rules/logbook { Logbook }
 import ./rules/strokes { Strokes }
 
-pub fn open_game(address: Str = "/") -> BrowserTab {
+// `book` is saved in the browser before the page loads.
+pub fn open_game(address: Str = "/", book: Logbook? = none) -> BrowserTab {
   tab = open_blank_tab()
   tab.set_frame_rate(10)
+  if book is some(saved) { tab.store(:local, "logbook", json.encode(saved)) }
   tab.visit(address)
   tab
 }

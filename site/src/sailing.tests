@@ -1,6 +1,5 @@
 // Steps and logbooks that the page tests of voyages share.
-import json
-import test_tabs { BrowserTab, css, open_blank_tab }
+import test_tabs { BrowserTab, css }
 import ./playing { arc, finish, spray }
 import ./rules/logbook { Entry, Logbook }
 import ./rules/score { Area, Score }
@@ -46,14 +45,6 @@ pub fn logbook_of(voyages: [(VoyageNumber, List<Area>)]) -> Logbook {
   }
 
   book
-}
-
-pub fn open_with(book: Logbook, address: Str) -> BrowserTab {
-  tab = open_blank_tab()
-  tab.set_frame_rate(10)
-  tab.store(:local, "logbook", json.encode(book))
-  tab.visit(address)
-  tab
 }
 
 // The voyage, the leg and the points, on one line.

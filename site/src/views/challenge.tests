@@ -1,6 +1,6 @@
 import test_tabs { css }
 import ../playing { open_game }
-import ../sailing { lands, logbook_of, open_with, play }
+import ../sailing { lands, logbook_of, play }
 
 with test_tabs
 
@@ -25,7 +25,7 @@ test "a dare is shown on each leg, outlasts a reload, and is settled by the summ
 
 test "a dare on a complete voyage is settled at once, unless its total is no good" {
   set_time_limit(120s)
-  tab = open_with(logbook_of([(1, lands)]), "/?voyage=1")
+  tab = open_game("/?voyage=1", book: logbook_of([(1, lands)]))
   for (total, outcome) in [
     ("423", "It's a tie, at 423 points each."),
     ("430", "You lost by 7 points. Your friend won with 430."),
@@ -45,7 +45,7 @@ test "a dare on a complete voyage is settled at once, unless its total is no goo
 
 test "a dare stays when its own voyage is opened from the logbook, and goes with no other" {
   set_time_limit(120s)
-  tab = open_with(logbook_of([(1, lands[..1]), (2, lands)]), "/?voyage=1&beat=400")
+  tab = open_game("/?voyage=1&beat=400", book: logbook_of([(1, lands[..1]), (2, lands)]))
   play(tab, 2)
   tab.click("Logbook")
   tab.click("Open voyage 1")

@@ -1,8 +1,9 @@
 import json
 import test_tabs { BrowserTab, css }
+import ../bookkeeping { misses, strike_out_entry, voyage_rows }
 import ../playing { arc, finish, ground_at, open_game, play_ring, sweep }
 import ../rules/logbook { Logbook }
-import ../sailing { lands, logbook_of, open_with }
+import ../sailing { lands, logbook_of }
 
 with test_tabs
 
@@ -43,19 +44,12 @@ test "two tabs write in one logbook, and an entry can be struck out" {
   play_ring(second, 45.0)
   finish(first)
   second.click("Logbook")
-  expect second.texts(css("tbody td:nth-child(7)")) == ["−3.9%", "+23.6%"]
+  expect misses(second) == ["−3.9%", "+23.6%"]
   second.click("Strike out no. 2")
   second.click("Cancel")
-  second.click("Strike out no. 1")
-  second.click("Strike it out")
+  strike_out_entry(second, 1)
   first.click("Logbook")
-  expect first.texts(css("tbody td:nth-child(7)")) == ["−3.9%"]
-}
-
-fn strike_out_entry(tab: BrowserTab, number: Int) {
-  tab.click("Logbook")
-  tab.click("Strike out no. {number}")
-  tab.click("Strike it out")
+  expect misses(first) == ["−3.9%"]
 }
 
 test "a try at a chart that was struck out is practice, even after a reload" {
@@ -79,17 +73,16 @@ test "a try at a chart that was struck out is practice, even after a reload" {
 
 test "entries that are sorted by their misses stay so when one is struck out, and are renumbered" {
   set_time_limit(120s)
-  tab = open_with(logbook_of([(1, lands)]), "/")
+  tab = open_game(book: logbook_of([(1, lands)]))
   tab.click("Logbook")
   tab.click("Miss")
-  expect tab.texts(css("tbody td:nth-child(7)"))
-    == ["−20.0%", "−12.6%", "0.0%", "+1.8%", "+3.2%", "+51.3%"]
+  expect misses(tab) == ["−20.0%", "−12.6%", "0.0%", "+1.8%", "+3.2%", "+51.3%"]
   expect tab.texts(css("tbody .shape")).first() == "Spectacles"
 
   strike_out_entry(tab, 5)
   expect tab.texts(css("tbody .shape")) == ["Serpent", "Crescent", "Ring", "Three islets", "Twins"]
   expect tab.texts(css("tbody tr")).last() == "Twins 5 1,851 2,800 2.5× 0 +51.3% No seal"
-  expect tab.texts(css(".voyages tbody tr")) == ["Voyage 1 6 of 6 423 Deckhand Open"]
+  expect voyage_rows(tab) == ["Voyage 1 6 of 6 423 Deckhand Open"]
 }
 
 // As it was saved before the logbook remembered the charts that were struck out.
@@ -104,7 +97,7 @@ test "an older logbook opens whole, and a chart that's struck out of it is pract
   (reader, player) = (open_game(), open_game("/?chart=3&shape=ring"))
   reader.store(:local, "logbook", three_entries)
   reader.click("Logbook")
-  expect reader.texts(css("tbody td:nth-child(7)")) == ["+10.0%", "−35.3%", "−5.0%"]
+  expect misses(reader) == ["+10.0%", "−35.3%", "−5.0%"]
   expect reader.count(css(".damaged")) == 0
 
   sweep(player, arc(45.0))
@@ -113,7 +106,7 @@ test "an older logbook opens whole, and a chart that's struck out of it is pract
   reader.click("Strike it out")
   finish(player)
   expect player.count(css(".practice")) == 1
-  expect reader.texts(css("tbody td:nth-child(7)")) == ["+10.0%", "−5.0%"]
+  expect misses(reader) == ["+10.0%", "−5.0%"]
   expect reader.count(css(".damaged")) == 0
 }
 
@@ -154,13 +147,13 @@ test "an entry that can't be read doesn't take the others with it, and the playe
   tab = open_game("/?chart=3&shape=ring")
   tab.store(:local, "logbook", partly_readable)
   tab.click("Logbook")
-  expect tab.texts(css("tbody td:nth-child(7)")) == ["−5.0%"] and tab.count(css(".damaged")) == 1
+  expect misses(tab) == ["−5.0%"] and tab.count(css(".damaged")) == 1
 
   tab.click("Harbor")
   play_ring(tab, 45.0)
   tab.reload()
   tab.click("Logbook")
-  expect tab.texts(css("tbody td:nth-child(7)")) == ["−3.9%", "−5.0%"]
+  expect misses(tab) == ["−3.9%", "−5.0%"]
   expect tab.count(css(".damaged")) == 0
   expect tab.stored(:local, "logbook.replaced") == partly_readable
 }

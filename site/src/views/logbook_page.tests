@@ -1,6 +1,7 @@
 import json
 import random
 import test_tabs { BrowserTab, css }
+import ../bookkeeping { misses, strike_out_entry }
 import ../playing { open_game }
 import ../rules/commission { Commission }
 import ../rules/logbook { Entry, Logbook }
@@ -9,17 +10,14 @@ import ../rules/score { Score }
 with test_tabs
 
 // Each game is a commission, the model's area, the land's area, and the land's own coast.
-fn open_logbook(games: [(Commission, Int, Int, Int)]) -> BrowserTab {
+fn logbook_of_games(games: [(Commission, Int, Int, Int)]) -> Logbook {
   var book = Logbook()
   for i, (commission, model_area, built_area, coast) in games {
     score = Score { model_area, built_area }
     _ = book.add(Entry { chart: i + 1, commission, score, coast, lagoons: commission.lagoons })
   }
 
-  tab = open_game()
-  tab.store(:local, "logbook", json.encode(book))
-  tab.click("Logbook")
-  tab
+  book
 }
 
 // Without a lagoon the misses are +4%, 0% and -5% at fixed coasts of 1.6×, 2× and 2.5×. With one,
@@ -30,7 +28,8 @@ const habitual: List<(Commission, Int, Int, Int)> = [
 ]
 
 test "the logbook tells a habit with coasts from an opposite one with lagoons" {
-  tab = open_logbook(habitual)
+  tab = open_game(book: logbook_of_games(habitual))
+  tab.click("Logbook")
   expect tab.texts(css("hgroup > *"))
     == ["You miss by 10.0% on average", "Of 6 commissions, 1 fell short and 4 ran over."]
   expect tab.texts(css(".habit > *")) == [
@@ -58,7 +57,8 @@ const one_of_each = `{"entries":[`
   + `],"struck_out":[]}`
 
 test "an older logbook opens whole, and each finding is given as a range" {
-  tab = open_logbook([])
+  tab = open_game()
+  tab.click("Logbook")
   tab.store(:local, "logbook", one_of_each)
   expect tab.count(css("tbody tr")) == 8 and tab.count(css(".damaged, .voyages")) == 0
   expect tab.texts(css(".answer"))
@@ -95,7 +95,8 @@ test "a logbook from before the Trefoil keeps its seals, and a Trefoil is plotte
 
 // The plot runs from 1× at x = 52 to 4× at 468, and y goes up from 132 by 4 for each percent.
 test "the plot puts each dot and line where its figures are" {
-  tab = open_logbook(habitual)
+  tab = open_game(book: logbook_of_games(habitual))
+  tab.click("Logbook")
   expect tab.texts(css("svg text")) == [
     "−30%",
     "−15%",
@@ -115,7 +116,8 @@ test "the plot puts each dot and line where its figures are" {
 }
 
 test "the table has each game's own coast" {
-  tab = open_logbook(habitual)
+  tab = open_game(book: logbook_of_games(habitual))
+  tab.click("Logbook")
   expect tab.texts(css("tbody td:nth-child(5)")) == ["1.5×", "2.0×", "2.5×", "3.0×", "3.5×", "4.0×"]
 }
 
@@ -124,18 +126,19 @@ fn place(tab: BrowserTab, selector: Str, names: [Str]) -> List<F64> {
 }
 
 test "two commissions are too few to judge by, and the logbook fits a phone" {
-  tab = open_logbook(habitual[2..4])
+  tab = open_game(book: logbook_of_games(habitual[2..4]))
+  tab.click("Logbook")
   tab.resize(360, 700)
   expect tab.texts(css(".answer")) == ["It's too soon to say.", "It's too soon to say."]
   expect tab.count(css(".fit")) == 0 and not tab.overflows_horizontally(css("html"))
 }
 
 test "the average of one miss is that miss, and there's none once it's struck out" {
-  tab = open_logbook([(:crescent, 2826, 2827, 480)])
-  expect tab.texts(css("tbody td:nth-child(7)")) == ["+0.1%"]
+  tab = open_game(book: logbook_of_games([(:crescent, 2826, 2827, 480)]))
+  tab.click("Logbook")
+  expect misses(tab) == ["+0.1%"]
   expect tab.texts(css("h2")) == ["You miss by 0.1% on average"]
-  tab.click("Strike out no. 1")
-  tab.click("Strike it out")
+  strike_out_entry(tab, 1)
   expect tab.texts(css("h2")) == [] and tab.is_visible(css(".empty"))
 }
 
@@ -150,7 +153,8 @@ const damages: List<(Text, Text)> = [
 
 test "whichever entries are damaged, the logbook has the first sound one for each chart" {
   set_time_limit(120s)
-  tab = open_logbook([])
+  tab = open_game()
+  tab.click("Logbook")
   var rng = random.new(1)
   for _ in 0..30 {
     var texts = List<Text>(), model_by_chart = Map<Int, Text>()
@@ -173,7 +177,8 @@ test "whichever entries are damaged, the logbook has the first sound one for eac
 }
 
 test "a logbook that can't be read at all is called damaged" {
-  tab = open_logbook([])
+  tab = open_game()
+  tab.click("Logbook")
   tab.store(:local, "logbook", "waterlogged")
   expect tab.is_visible(css(".damaged"))
 }

@@ -1,7 +1,8 @@
 import json
 import test_tabs { css, wait }
+import ../bookkeeping { misses, strike_out_entry, voyage_rows }
 import ../playing { arc, finish, ground_at, open_game, sweep }
-import ../sailing { bearing, lands, logbook_of, open_with, play, spray_leg }
+import ../sailing { bearing, lands, logbook_of, play, spray_leg }
 
 with test_tabs
 
@@ -52,9 +53,8 @@ test "six legs in order make a total and a rank, and each is logged like any gam
   expect sketches.map(path => path?.bytes.count(letter => letter == 'M') else 0)
     == [1, 2, 3, 1, 3, 2]
   tab.click("Logbook")
-  expect tab.texts(css("tbody td:nth-child(7)")).reversed()
-    == ["0.0%", "+1.8%", "+3.2%", "−12.6%", "−20.0%", "+51.3%"]
-  expect tab.texts(css(".voyages tbody tr")) == ["Voyage 1 6 of 6 423 Deckhand Open"]
+  expect misses(tab).reversed() == ["0.0%", "+1.8%", "+3.2%", "−12.6%", "−20.0%", "+51.3%"]
+  expect voyage_rows(tab) == ["Voyage 1 6 of 6 423 Deckhand Open"]
   expect tab.count(css(".answer")) == 2 and not tab.screen().contains("too soon")
 }
 
@@ -64,9 +64,7 @@ test "a leg whose chart was played freely is practice, though its entry was stru
   sweep(tab, [(40, 30), (40, 90)])
   sweep(tab, [(120, 30), (120, 90)])
   finish(tab)
-  tab.click("Logbook")
-  tab.click("Strike out no. 1")
-  tab.click("Strike it out")
+  strike_out_entry(tab, 1)
 
   tab.visit("/?voyage=1")
   play(tab, 1)
@@ -92,7 +90,7 @@ test "a leg whose chart was played freely is practice, though its entry was stru
 test "of two tabs on one leg the first to finish counts, and striking it out changes nothing" {
   set_time_limit(300s)
   book = logbook_of([(1, lands[..1])])
-  (first, second) = (open_with(book, "/?voyage=1"), open_game("/?voyage=1"))
+  (first, second) = (open_game("/?voyage=1", book: book), open_game("/?voyage=1"))
   first.click("Finish")
   expect first.count(css(".refusal")) == 1 and first.stored(:local, "logbook") == json.encode(book)
 
@@ -116,9 +114,7 @@ test "of two tabs on one leg the first to finish counts, and striking it out cha
     expect bearing(tab) == "Voyage 1 Leg 3 of 6, 196 points" and ground_at(tab, 80, 30) == :water
   }
 
-  first.click("Logbook")
-  first.click("Strike out no. 2")
-  first.click("Strike it out")
+  strike_out_entry(first, 2)
   expect first.texts(css("tbody .shape")) == ["Crescent"]
   first.reload()
   expect bearing(first) == "Voyage 1 Leg 3 of 6, 196 points"
@@ -126,7 +122,7 @@ test "of two tabs on one leg the first to finish counts, and striking it out cha
 
 test "a tab that hasn't heard that its leg was scored doesn't score it again" {
   set_time_limit(120s)
-  tab = open_with(logbook_of([(1, lands[..1])]), "/?voyage=1")
+  tab = open_game("/?voyage=1", book: logbook_of([(1, lands[..1])]))
   ahead = json.encode(logbook_of([(1, [4000, 1500, 2391])]))
   tab.store(:local, "logbook", ahead, is_heard: false)
   play(tab, 2)
@@ -137,7 +133,7 @@ test "a tab that hasn't heard that its leg was scored doesn't score it again" {
 
 test "a leg earns nothing once those before it have gone from the logbook" {
   set_time_limit(120s)
-  tab = open_with(logbook_of([(1, lands[..1])]), "/?voyage=1")
+  tab = open_game("/?voyage=1", book: logbook_of([(1, lands[..1])]))
   tab.store(:local, "logbook", none)
   expect tab.has_text(css(".warning"), "an earlier leg has gone from the logbook")
   play(tab, 2)

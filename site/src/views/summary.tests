@@ -1,11 +1,12 @@
 import test_tabs { css, wait }
-import ../sailing { bearing, lands, logbook_of, open_with }
+import ../playing { open_game }
+import ../sailing { bearing, lands, logbook_of }
 
 with test_tabs
 
 test "a complete voyage opens at its summary, with each leg's miss, seal and points" {
   set_time_limit(120s)
-  tab = open_with(logbook_of([(1, lands)]), "/?voyage=1")
+  tab = open_game("/?voyage=1", book: logbook_of([(1, lands)]))
   expect tab.texts(css(".banner")) == ["Voyage 1 Deckhand 423 points of 600 Mate takes 456 points."]
   expect tab.texts(css(".account")) == [
     "1. Crescent Just as big! Gold seal 100 points",
@@ -34,7 +35,7 @@ test "one cell in the last leg can decide its seal, and the rank" {
     ),
   )
 
-  tab = open_with(logbook_of([(1, [4000, 2189, 2318, 4691, 4325, last_land])]), "/?voyage=1")
+  tab = open_game("/?voyage=1", book: logbook_of([(1, [4000, 2189, 2318, 4691, 4325, last_land])]))
   expect tab.texts(css(".account")).last() == account and tab.texts(css(".banner")) == [banner]
   expect tab.count(css(".insignia > span")) == stripe_count
 }
@@ -55,7 +56,7 @@ fn area_of(sketch: Str) -> Int {
 
 test "each leg shows its own model, and all twelve pictures have one scale in any window" {
   set_time_limit(120s)
-  tab = open_with(logbook_of([(1, lands)]), "/?voyage=1")
+  tab = open_game("/?voyage=1", book: logbook_of([(1, lands)]))
   wait(2s)
   for i, cells in [4000, 2189, 2318, 4691, 4325, 1851] {
     sketch = tab.attribute(css(".leg:nth-child({i + 1}) .model .land"), "d") else panic("no model")
@@ -73,7 +74,7 @@ test "each leg shows its own model, and all twelve pictures have one scale in an
 }
 
 test "on a phone, the rank and all six legs are in view together" {
-  tab = open_with(logbook_of([(1, lands)]), "/?voyage=1")
+  tab = open_game("/?voyage=1", book: logbook_of([(1, lands)]))
   tab.resize(390, 844)
   last = tab.bounding_box(css(".leg:last-child"))
   expect tab.bounding_box(css(".banner")).y >= 0.0 and last.y + last.height <= 844.0
@@ -81,7 +82,7 @@ test "on a phone, the rank and all six legs are in view together" {
 
 test "another voyage starts at its first leg, and isn't the same one each time" {
   set_time_limit(120s)
-  tab = open_with(logbook_of([(1, lands)]), "/")
+  tab = open_game(book: logbook_of([(1, lands)]))
   var seen: List<Int> = [1]
   for _ in 0..2 {
     tab.visit("/?voyage=1")
@@ -95,7 +96,7 @@ test "another voyage starts at its first leg, and isn't the same one each time" 
 
 test "a summary leads on to today's voyage, or says that it's today's, and can be left" {
   set_time_limit(120s)
-  tab = open_with(logbook_of([(1, lands), (60, lands)]), "/?voyage=1")
+  tab = open_game("/?voyage=1", book: logbook_of([(1, lands), (60, lands)]))
   wait(2s)
   first_model = tab.attribute(css(".leg:first-child .model .land"), "d")
   tab.click("Today's voyage")

@@ -1,22 +1,19 @@
 import json
 import test_tabs { BrowserTab, css, wait }
-import ../playing { ground_at, sweep }
-import ../sailing { bearing, lands, logbook_of, open_with, play, spray_leg }
+import ../bookkeeping { strike_out_entry, voyage_rows }
+import ../playing { ground_at, open_game, sweep }
+import ../sailing { bearing, lands, logbook_of, play, spray_leg }
 
 with test_tabs
 
-fn listed(tab: BrowserTab) -> List<Text> {
-  tab.texts(css(".voyages tbody tr")).map(row => row.replace(" Open", ""))
-}
-
 test "the voyages are listed last begun first, and each opens where it goes on from" {
   set_time_limit(120s)
-  tab = open_with(logbook_of([(5, lands), (1, lands[..1]), (9, lands[..3])]), "/?voyage=1")
+  tab = open_game("/?voyage=1", book: logbook_of([(5, lands), (1, lands[..1]), (9, lands[..3])]))
   play(tab, 2)
   tab.click("Leave the voyage")
   tab.click("Logbook")
-  expect listed(tab)
-    == ["Voyage 9 3 of 6 289", "Voyage 1 2 of 6 196", "Voyage 5 6 of 6 423 Deckhand"]
+  expect voyage_rows(tab)
+    == ["Voyage 9 3 of 6 289 Open", "Voyage 1 2 of 6 196 Open", "Voyage 5 6 of 6 423 Deckhand Open"]
   expect not tab.overflows_horizontally(css(".voyages td"))
 
   tab.click("Open voyage 1")
@@ -31,7 +28,7 @@ test "the voyages are listed last begun first, and each opens where it goes on f
 
 test "opening a voyage asks before it discards land, and keeps that of the leg in hand" {
   set_time_limit(120s)
-  tab = open_with(logbook_of([(1, lands[..2]), (2, lands[..1])]), "/?voyage=1")
+  tab = open_game("/?voyage=1", book: logbook_of([(1, lands[..2]), (2, lands[..1])]))
   sweep(tab, [(30, 30), (130, 30)])
   tab.click("Logbook")
   tab.click("Open voyage 2")
@@ -47,37 +44,35 @@ test "opening a voyage asks before it discards land, and keeps that of the leg i
 
 test "the logbook doesn't show a leg's points until its pour has ended" {
   set_time_limit(120s)
-  tab = open_with(logbook_of([(7, lands[..1])]), "/?voyage=1")
+  tab = open_game("/?voyage=1", book: logbook_of([(7, lands[..1])]))
   spray_leg(tab, 1)
   tab.click("Finish")
   tab.click("Logbook")
-  expect listed(tab) == ["Voyage 7 1 of 6 100"]
+  expect voyage_rows(tab) == ["Voyage 7 1 of 6 100 Open"]
   wait(5s)
-  expect listed(tab) == ["Voyage 1 1 of 6 100", "Voyage 7 1 of 6 100"]
+  expect voyage_rows(tab) == ["Voyage 1 1 of 6 100 Open", "Voyage 7 1 of 6 100 Open"]
 
   tab.click("Open voyage 1")
   spray_leg(tab, 2)
   tab.click("Finish")
   tab.click("Logbook")
-  expect listed(tab) == ["Voyage 1 1 of 6 100", "Voyage 7 1 of 6 100"]
+  expect voyage_rows(tab) == ["Voyage 1 1 of 6 100 Open", "Voyage 7 1 of 6 100 Open"]
   wait(5s)
-  expect listed(tab) == ["Voyage 1 2 of 6 196", "Voyage 7 1 of 6 100"]
+  expect voyage_rows(tab) == ["Voyage 1 2 of 6 196 Open", "Voyage 7 1 of 6 100 Open"]
 }
 
 test "a voyage is still listed when its only entry has been struck out" {
-  tab = open_with(logbook_of([(1, lands[..1])]), "/")
-  tab.click("Logbook")
-  tab.click("Strike out no. 1")
-  tab.click("Strike it out")
-  expect listed(tab) == ["Voyage 1 1 of 6 100"] and tab.count(css(".shape, .empty")) == 0
+  tab = open_game(book: logbook_of([(1, lands[..1])]))
+  strike_out_entry(tab, 1)
+  expect voyage_rows(tab) == ["Voyage 1 1 of 6 100 Open"] and tab.count(css(".shape, .empty")) == 0
 }
 
 test "a damaged voyage is left out with the usual notice, and costs no entry or other voyage" {
   book = logbook_of([(1, lands[..2]), (2, lands[..1])])
-  tab = open_with(book, "/")
+  tab = open_game(book: book)
   tab.click("Logbook")
-  expect listed(tab).size == 2 and tab.count(css(".damaged")) == 0
+  expect voyage_rows(tab).size == 2 and tab.count(css(".damaged")) == 0
   tab.store(:local, "logbook", json.encode(book).replace(`"number":2`, `"number":"two"`))
-  expect listed(tab) == ["Voyage 1 2 of 6 196"] and tab.count(css("tbody .shape")) == 3
+  expect voyage_rows(tab) == ["Voyage 1 2 of 6 196 Open"] and tab.count(css("tbody .shape")) == 3
   expect tab.is_visible("Your saved logbook is damaged. What can't be read has been left out.")
 }
