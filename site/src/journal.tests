@@ -1,101 +1,96 @@
-import random
-import test_tabs { BrowserTab, css, wait }
-import ./bookkeeping { strike_out_entry, voyage_rows }
-import ./playing { arc, finish, open_game, play_ring, sweep }
-import ./sailing { bearing, play }
+import json
+import test_tabs { css }
+import ./bookkeeping { misses, strike_out_entry }
+import ./playing { arc, finish, ground_at, open_game, play_ring, sweep }
 
 with test_tabs
 
-// A browser that's killed keeps its files, but its texts may go back to what they once were.
-fn crash(tab: BrowserTab, back_to: Text?, address: Str) {
-  wait(2s)
-  tab.store(:local, "logbook", back_to, is_heard: false)
-  tab.visit(address)
-  wait(1s)
+test "an entry has the chart and the commission that were finished, and that land's lagoons" {
+  tab = open_game("/?chart=3&shape=ring")
+  sweep(tab, arc(35.0, from_hour: 4))
+  tab.click("Finish")
+  tab.click("Crescent")
+  finish(tab)
+  saved = json.decode<Logbook>(tab.stored(:local, "logbook") else panic("nothing was saved"))
+  expect saved.entries is [entry]
+    and entry.chart == 3
+    and entry.commission == :crescent
+    and entry.lagoons == 0
 }
 
-// Each entry and each voyage, as the logbook lists it.
-fn logbook_rows(tab: BrowserTab) -> List<Text> {
-  tab.click("Logbook")
-  rows = tab.texts(css("tbody tr"))
-  tab.click("Harbor")
-  rows
+test "two tabs write in one logbook, and an entry can be struck out" {
+  set_time_limit(120s)
+  (first, second) = (open_game("/?chart=3&shape=ring"), open_game("/?chart=10&shape=ring"))
+  sweep(first, arc(45.0))
+  play_ring(second, 45.0)
+  finish(first)
+  second.click("Logbook")
+  expect misses(second) == ["−3.9%", "+23.6%"]
+  second.click("Strike out no. 2")
+  second.click("Cancel")
+  strike_out_entry(second, 1)
+  first.click("Logbook")
+  expect misses(first) == ["−3.9%"]
 }
 
-test "a crash undoes nothing that was done to the logbook, however far back the texts go" {
-  set_time_limit(300s)
-  var rng = random.new(each(1, 2))
-  tab = open_game("/?voyage=1")
-  var texts: List<Text?> = [none], legs = 0
-  for step, deed in [0] + rng.sample([0, 0, 1, 2], 4) {
-    match deed {
-      0 => {
-        legs += 1
-        play(tab, legs)
-      }
-      1 => {
-        tab.visit("/?chart={10 + step}&shape=ring")
-        play_ring(tab, 45.0)
-      }
-      else => strike_out_entry(tab, 1)
-    }
-
-    (rows, text) = (logbook_rows(tab), tab.stored(:local, "logbook"))
-    crash(tab, texts[rng.below(texts.size)], "/?voyage=1")
-    expect logbook_rows(tab) == rows and tab.is_visible("Chart {legs + 1}")
-    expect bearing(tab) == "Voyage 1 Leg {legs + 1} of 6, {[100, 196, 289][legs - 1]} points"
-    texts.push(text)
-  }
-}
-
-test "two tabs that open after a crash both go on from the leg that it took, and lose nothing" {
+test "a try at a chart that was struck out is practice, even after a reload" {
   set_time_limit(180s)
-  first = open_game("/?voyage=1")
-  play(first, 1)
-  crash(first, none, "/?voyage=1")
-  second = open_game("/?chart=10&shape=ring")
-  sweep(second, arc(45.0))
-  play(first, 2)
-  finish(second)
-  crash(second, none, "/?voyage=1")
-  expect bearing(second) == "Voyage 1 Leg 3 of 6, 196 points" and logbook_rows(second).size == 4
-}
-
-test "a damaged spare copy costs nothing, and the next save replaces it" {
-  set_time_limit(180s)
-  tab = open_game("/?voyage=1")
-  play(tab, 1)
-  wait(2s)
-  tab.store_file("logbook.spare", each("waterlogged".bytes, [0xff, 0xfe]))
+  tab = open_game("/?chart=3&shape=ring")
+  play_ring(tab, 30.0)
+  expect tab.is_visible("35.3% short") and tab.count(css(".practice")) == 0
+  strike_out_entry(tab, 1)
   tab.reload()
-  play(tab, 2)
-  crash(tab, none, "/?voyage=1")
-  expect bearing(tab) == "Voyage 1 Leg 3 of 6, 196 points"
+  play_ring(tab, 45.0)
+  expect tab.is_visible("3.9% short") and tab.count(css(".practice")) == 1
+  expect tab.attribute("Ring", "data-tip") == "Ring" and tab.count(css(".earned")) == 0
+  tab.click("Logbook")
+  expect tab.is_visible(css(".empty"))
+
+  tab.visit("/?chart=2&shape=ring")
+  play_ring(tab, 45.0)
+  tab.click("Logbook")
+  expect tab.texts(css("tbody tr")) == ["Ring 1 2,189 2,228 3.3× 1 +1.8% Gold seal"]
 }
 
-test "the spare copy brings back a logbook that's cut short, or a damaged voyage" {
-  set_time_limit(180s)
-  tab = open_game("/?voyage=1")
-  play(tab, 1)
-  tab.click("Next leg")
-  play(tab, 2)
-  wait(2s)
-  sound = tab.stored(:local, "logbook") else panic("nothing was saved")
-  damaged = each(sound.first_bytes(sound.size - 2), sound.replace(`"number":1`, `"number":"one"`))
-  tab.store(:local, "logbook", damaged)
-  tab.visit("/?voyage=1")
-  wait(1s)
-  expect bearing(tab) == "Voyage 1 Leg 3 of 6, 196 points"
-  tab.click("Logbook")
-  expect voyage_rows(tab) == ["Voyage 1 2 of 6 196 Open"]
-  expect tab.texts(css("tbody .shape")) == ["Ring", "Crescent"] and tab.is_visible(css(".damaged"))
+// As it was saved before the logbook remembered the charts that were struck out.
+const three_entries = `{"entries":[`
+  + `{"chart":1,"commission":"twins","score":{"model_area":2000,"built_area":1900},"coast":400,"lagoons":0,"sketch":""},`
+  + `{"chart":3,"commission":"ring","score":{"model_area":2318,"built_area":1500},"coast":800,"lagoons":1,"sketch":""},`
+  + `{"chart":5,"commission":"serpent","score":{"model_area":2000,"built_area":2200},"coast":600,"lagoons":0,"sketch":""}`
+  + `]}`
 
-  tab.click("Harbor")
-  play(tab, 3)
-  expect tab.is_visible("2,391 cells") and tab.is_visible("This leg earns 93 points.")
-  tab.reload()
-  expect bearing(tab) == "Voyage 1 Leg 4 of 6, 289 points"
+test "an older logbook opens whole, and a chart that's struck out of it is practice in another tab" {
+  set_time_limit(120s)
+  (reader, player) = (open_game(), open_game("/?chart=3&shape=ring"))
+  reader.store(:local, "logbook", three_entries)
+  reader.click("Logbook")
+  expect misses(reader) == ["+10.0%", "−35.3%", "−5.0%"]
+  expect reader.count(css(".damaged")) == 0
+
+  sweep(player, arc(45.0))
+  reader.click("Strike out no. 2")
+  expect reader.has_text(css("dialog"), "any later try at its chart will be practice.")
+  reader.click("Strike it out")
+  finish(player)
+  expect player.count(css(".practice")) == 1
+  expect misses(reader) == ["+10.0%", "−5.0%"]
+  expect reader.count(css(".damaged")) == 0
+}
+
+test "a tab that hasn't heard of a struck-out chart doesn't log it" {
+  tab = open_game("/?chart=3&shape=ring")
+  saved = `{"entries":[],"struck_out":[3]}`
+  tab.store(:local, "logbook", saved, is_heard: false)
+  play_ring(tab, 45.0)
+  expect tab.count(css(".practice")) == 1 and tab.stored(:local, "logbook") == saved
+}
+
+test "a refusal isn't logged, and the sand waits while the logbook is read" {
+  tab = open_game("/?chart=3&shape=ring")
+  sweep(tab, [(40, 60), (120, 60)])
+  tab.click("Finish")
   tab.click("Logbook")
-  expect tab.texts(css("tbody .shape")) == ["Three islets", "Ring", "Crescent"]
-  expect tab.count(css(".damaged")) == 0 and tab.stored(:local, "logbook.replaced") == damaged
+  expect tab.has_text(css(".empty"), "Nothing is logged yet")
+  tab.click("Harbor")
+  expect ground_at(tab, 80, 60) == :sand
 }

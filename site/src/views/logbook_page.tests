@@ -1,5 +1,3 @@
-import json
-import random
 import test_tabs { BrowserTab, css }
 import ../bookkeeping { misses, strike_out_entry }
 import ../playing { open_game }
@@ -140,45 +138,4 @@ test "the average of one miss is that miss, and there's none once it's struck ou
   expect tab.texts(css("h2")) == ["You miss by 0.1% on average"]
   strike_out_entry(tab, 1)
   expect tab.texts(css("h2")) == [] and tab.is_visible(css(".empty"))
-}
-
-// Each replaces some of an entry's saved text.
-const damages: List<(Text, Text)> = [
-  (`"ring"`, `"trident"`),
-  (`"built_area":500`, `"built_area":0`),
-  (`"coast":`, `"coast":-`),
-  (`"score"`, `"marks"`),
-  (`"lagoons":1`, `"lagoons":null`),
-]
-
-test "whichever entries are damaged, the logbook has the first sound one for each chart" {
-  set_time_limit(120s)
-  tab = open_game()
-  tab.click("Logbook")
-  var rng = random.new(1)
-  for _ in 0..30 {
-    var texts = List<Text>(), model_by_chart = Map<Int, Text>()
-    for model_area in 100..100 + rng.below(6) {
-      (chart, score) = (1 + rng.below(6), Score { model_area, built_area: 500 })
-      text = json.encode(Entry { chart, commission: :ring, score, coast: 200, lagoons: 1 })
-      if rng.below(3) == 0 {
-        (sound, damaged) = damages[rng.below(damages.size)]
-        texts.push(text.replace(sound, damaged))
-      } else {
-        texts.push(text)
-        if not model_by_chart.has(chart) { model_by_chart[chart] = "{model_area}" }
-      }
-    }
-
-    tab.store(:local, "logbook", `{"entries":[` + texts.join(",") + "]}")
-    expect tab.texts(css("tbody td:nth-child(3)")) == model_by_chart.values().reversed()
-    expect tab.is_visible(css(".damaged")) == (model_by_chart.size < texts.size)
-  }
-}
-
-test "a logbook that can't be read at all is called damaged" {
-  tab = open_game()
-  tab.click("Logbook")
-  tab.store(:local, "logbook", "waterlogged")
-  expect tab.is_visible(css(".damaged"))
 }

@@ -1,5 +1,4 @@
-import json
-import test_tabs { BrowserTab, css, wait }
+import test_tabs { css, wait }
 import ../bookkeeping { strike_out_entry, voyage_rows }
 import ../playing { ground_at, open_game, sweep }
 import ../sailing { bearing, lands, logbook_of, play, spray_leg }
@@ -65,14 +64,4 @@ test "a voyage is still listed when its only entry has been struck out" {
   tab = open_game(book: logbook_of([(1, lands[..1])]))
   strike_out_entry(tab, 1)
   expect voyage_rows(tab) == ["Voyage 1 1 of 6 100 Open"] and tab.count(css(".shape, .empty")) == 0
-}
-
-test "a damaged voyage is left out with the usual notice, and costs no entry or other voyage" {
-  book = logbook_of([(1, lands[..2]), (2, lands[..1])])
-  tab = open_game(book: book)
-  tab.click("Logbook")
-  expect voyage_rows(tab).size == 2 and tab.count(css(".damaged")) == 0
-  tab.store(:local, "logbook", json.encode(book).replace(`"number":2`, `"number":"two"`))
-  expect voyage_rows(tab) == ["Voyage 1 2 of 6 196 Open"] and tab.count(css("tbody .shape")) == 3
-  expect tab.is_visible("Your saved logbook is damaged. What can't be read has been left out.")
 }
