@@ -2,12 +2,7 @@
 """A game that was finished two seconds before the browser is killed is there afterwards."""
 import time
 from support.chromium import crescent, open_browser, ring, wait_until
-
-
-def play(browser, nozzle, path):
-    browser.click(nozzle)
-    browser.sweep(path)
-    browser.click("Finish")
+from support.logbooks import play
 
 
 def crash(browser, address):

@@ -2,20 +2,12 @@
 """The game goes on when the device is slow to read the spare copy, or never finishes reading it."""
 import time
 from support.chromium import crescent, open_browser, ring, wait_until
-from support.logbooks import expect_logbook
-
-
-def play(browser, nozzle, path):
-    browser.click(nozzle)
-    browser.sweep(path)
-    browser.click("Finish")
-    browser.click("Skip to the count")
-    time.sleep(2)
-
+from support.logbooks import expect_logbook, play
 
 with open_browser() as browser:
     browser.visit("/?voyage=1")
     play(browser, "Broad nozzle", crescent)
+    time.sleep(2)
     browser.run("localStorage.removeItem('logbook')")
 
     # The sand is another crescent, so that its points would differ from the first try's.
@@ -38,11 +30,11 @@ with open_browser() as browser:
 with open_browser() as browser:
     browser.visit("/?chart=2&shape=ring")
     play(browser, "Medium nozzle", ring)
+    time.sleep(2)
 
     with browser.reading_files_in(seconds=3600):
         browser.visit("/?chart=3&shape=ring")
-    browser.sweep(ring)
-    browser.click("Finish")
+    play(browser, "Medium nozzle", ring)
     wait_until(lambda: browser.texts(".pouring"), "Finish went on waiting")
     waited = browser.run("performance.now()") / 1000
     assert 10 <= waited < 15, f"the pour began {waited:.1f} seconds after the opening"

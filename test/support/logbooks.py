@@ -35,12 +35,17 @@ def open_with(browser, text):
     browser.run(f"localStorage.logbook = {json.dumps(text)}")
 
 
-def play(browser, chart, old_texts=()):
+def play(browser, nozzle, path):
+    browser.click(nozzle)
+    browser.sweep(path)
+    browser.click("Finish")
+
+
+def play_ring(browser, chart, old_texts=()):
     """Finishes a Ring, which has to be saved. Returns whether the old texts are all still kept,
     since the page has to say so if they aren't."""
     browser.visit(f"/?chart={chart}&shape=ring")
-    browser.sweep(ring)
-    browser.click("Finish")
+    play(browser, "Medium nozzle", ring)
     browser.click("Skip to the count")
     says = lambda words: words in browser.texts("body")[0]
     is_kept = lambda: all(browser.has_stored(text) for text in old_texts)

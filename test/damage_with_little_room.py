@@ -3,7 +3,8 @@
 damaged text is either kept whole or said not to be."""
 import itertools, json
 from support.chromium import open_browser
-from support.logbooks import cut_short, expect_logbook, logbook, open_with, play, with_bad_entry
+from support.logbooks import (
+    cut_short, expect_logbook, logbook, open_with, play_ring, with_bad_entry)
 
 game_size = 1300
 sound = logbook(1)
@@ -36,8 +37,8 @@ def play_twice(damage, room, set_aside={}, has_files=True):
         browser.run(f"Object.assign(localStorage, {json.dumps(set_aside)}); 0")
         leave_room(browser, room)
         texts = [text, *set_aside.values()]
-        is_kept = play(browser, 3, texts)
-        is_kept = play(browser, 2, texts if is_kept else []) and is_kept
+        is_kept = play_ring(browser, 3, texts)
+        is_kept = play_ring(browser, 2, texts if is_kept else []) and is_kept
         assert is_kept or not has_files, "the old text was thrown away, though there was room"
         assert browser.run("JSON.parse(localStorage.logbook).entries.length") == entries + 2
         expect_logbook(browser, entries + 2, voyages)
