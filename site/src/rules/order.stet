@@ -74,9 +74,9 @@ pub fn Order.inspect(self, land: Mask) -> Inspection {
 }
 
 // A refusal has only the first term that's unmet, and so can't serve as a gauge.
-pub type Verdict = refused(Term) | scored(Score)
+pub type Judgment = refused(Term) | scored(Score)
 
-pub fn Order.judge(self, land: Mask) -> Verdict {
+pub fn Order.judge(self, land: Mask) -> Judgment {
   claim (result is :scored(_)) == @inspect(land).unmet.is_empty()
   claim (result is :scored(_)) == every term: Term { not @is_broken(term, land) }
   claim if result is :refused(term) {
@@ -123,19 +123,19 @@ proof fn fair_shares_are_large(islands: [Region]) {
 pub proof fn trefoil_has_four_terms(order: Order, land: Mask) {
   require order.commission == :trefoil
 
-  claim if order.judge(land) returns verdict {
-    (verdict is :scored(_))
+  claim if order.judge(land) returns judgment {
+    (judgment is :scored(_))
       == (islands_of(land).size == 1
         and lagoons_of(land).is_empty()
         and survey(land).bays.count(bay => 12 * bay.size >= area(land)) == 3
         and not is_copy(land, order.model_land))
   }
 
-  if order.judge(land) returns verdict {
+  if order.judge(land) returns judgment {
     found = survey(land)
     copied = is_copy(land, order.model_land)
     unbroken_trefoil(found, copied)
-    prove (verdict is :scored(_)) == Commission.trefoil.unmet_terms(found, copied).is_empty()
+    prove (judgment is :scored(_)) == Commission.trefoil.unmet_terms(found, copied).is_empty()
   }
 }
 
@@ -154,7 +154,7 @@ pub proof fn hides_the_model(order: Order, other: Order, land: Mask) {
   require is_copy(land, order.model_land) == is_copy(land, other.model_land)
 
   claim order.inspect(land) == other.inspect(land)
-  claim if order.judge(land) returns verdict and other.judge(land) returns other_verdict {
-    verdict is :scored(_) or verdict == other_verdict
+  claim if order.judge(land) returns judgment and other.judge(land) returns other_judgment {
+    judgment is :scored(_) or judgment == other_judgment
   }
 }

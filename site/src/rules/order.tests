@@ -58,8 +58,8 @@ fn measures(land: Mask) -> List<Int> {
   [Int(found.area)] + found.bays.map(bay => Int(bay.size)).sorted()
 }
 
-fn mark(verdict: Verdict) -> Text {
-  :scored(score) = verdict else return "refused"
+fn mark(judgment: Judgment) -> Text {
+  :scored(score) = judgment else return "refused"
   "{score.per_mille()} {score.seal()?.name else "none"}"
 }
 

@@ -5,9 +5,9 @@ import ../game
 import ../journal
 import ../pour_timer
 import ../words
-import ./challenge { Challenge }
 import ./charts { Charts }
 import ./commissions { Briefing, Terms }
+import ./dare { Dare }
 import ./passage { PassageBar, Warning }
 import ./result { Reckoning, Verdict }
 import ./summary { Summary }
@@ -70,7 +70,7 @@ view Onward() {
       "Next commission"
       <Icon name={icons.arrow_right}/>
     </button>
-    <Challenge
+    <Dare
       class="ghost"
       query="chart={game.order.number}&shape={game.order.commission.name}"
       subject="this chart and commission"

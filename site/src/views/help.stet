@@ -18,7 +18,7 @@ pub view Help() {
         <button on.click={@is_open = false}>"Close"</button>
       </div>
       <div class="halves">
-        <div><Rules/><Voyages/></div>
+        <div><Rules/><VoyageRules/></div>
         <div>
           <p>
             "With a keyboard, tab to your water, aim with the arrows, and hold Space to run the jet."
@@ -46,7 +46,7 @@ view Rules() {
   </ul>
 }
 
-view Voyages() {
+view VoyageRules() {
   <p>
     "A voyage is six commissions, the same for everyone, and there's a new one each day. Your first "
     "try at a leg earns 100 points, less 2 for each 1% that you miss by. A total of 456 makes you "

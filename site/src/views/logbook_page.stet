@@ -23,7 +23,7 @@ pub view LogbookPage(on.open: VoyageNumber) {
       </p>
     }
     if not @trials.is_empty() {
-      <Summary scores={journal.book.entries.map(entry => entry.score)}/>
+      <AverageMiss scores={journal.book.entries.map(entry => entry.score)}/>
     } else if course.voyages_shown.is_empty() {
       <p class="empty">
         "Nothing is logged yet. Finish a commission, and it will be entered here."
@@ -40,7 +40,7 @@ pub view LogbookPage(on.open: VoyageNumber) {
   </div>
 }
 
-view Summary(scores: List<Score>) {
+view AverageMiss(scores: List<Score>) {
   live short = scores.count(earned => earned.surplus() < 0)
   live over = scores.count(earned => earned.surplus() > 0)
 

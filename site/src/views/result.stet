@@ -1,4 +1,4 @@
-// The board's verdict on finished land.
+// The verdict on land that has been scored, and the count behind it.
 import icons { Icon }
 import ../course
 import ../game

@@ -8,7 +8,7 @@ import ../rules/voyage {
   Leg, LegIndex, Rank, Total, Voyage, VoyageNumber, chart_of, commission_of, full_points, leg_count,
 }
 import ../words
-import ./challenge { Challenge }
+import ./dare { Dare }
 
 pub view Summary(done: Voyage, to_beat: Total?) {
   var models = List<Text>()
@@ -31,7 +31,7 @@ pub view Summary(done: Voyage, to_beat: Total?) {
       }
     </ol>
     <div class="offers">
-      <Challenge
+      <Dare
         class="primary"
         query="voyage={done.number}&beat={done.total()}"
         subject="this voyage, with your total to beat"

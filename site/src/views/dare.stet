@@ -4,7 +4,7 @@ import icons { Icon }
 import widgets/toasts
 
 // `subject` says what the link's query leads to.
-pub view Challenge(query: Str, subject: Str, ...button) {
+pub view Dare(query: Str, subject: Str, ...button) {
   <button on.click={await copy_link(query, subject)} ...>
     <Icon name={icons.link}/>"Dare a friend"
   </button>
