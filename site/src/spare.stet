@@ -3,6 +3,7 @@
 import browser
 import json
 import widgets/toasts
+import ./journal
 import ./rules/logbook { Logbook }
 import ./slot
 
@@ -65,7 +66,7 @@ action write() {
   // A spare that hasn't been read may hold the only copy of a game, so it isn't replaced.
   if @reading != :done { await read() }
   if @reading == :done {
-    text = json.encode(caught_up(slot.saved.value, @recovered))
+    text = json.encode(journal.book)
     if await Storage.set_file(key, File([text], key)) { return }
   }
 
